@@ -1,0 +1,104 @@
+// The rows and columns of one layout, and the region that's painted in each cell.
+import json { Json }
+import ./track { Track }
+
+pub const max_tracks = 12
+
+pub type RegionId = Int
+pub type Axis = row | column
+pub data Cell { row: Int, column: Int }
+
+pub type Grid {
+  pub readonly columns: List<Track>,
+  pub readonly rows: List<Track>,
+  pub readonly owners: List<List<RegionId?>>,
+}
+  claim 1 <= @columns.size <= max_tracks and 1 <= @rows.size <= max_tracks
+  claim @owners.size == @rows.size
+  claim every line in @owners { line.size == @columns.size }
+
+pub Grid is Json
+
+pub fn Grid.new(take columns: List<Track>, take rows: List<Track>) -> Grid {
+  require 1 <= columns.size <= max_tracks and 1 <= rows.size <= max_tracks
+  claim every cell: Cell { result.owner(cell) is none }
+
+  owners = List.filled(rows.size, List<RegionId?>.filled(columns.size, none))
+  Grid { columns, rows, owners }
+}
+
+pub fn Grid.tracks(self, axis: Axis) -> [Track] {
+  if axis is :row { @rows } else { @columns }
+}
+
+pub fn Grid.has(self, cell: Cell) -> Bool {
+  0 <= cell.row < @rows.size and 0 <= cell.column < @columns.size
+}
+
+// Returns none for a cell that's empty or outside the grid.
+pub fn Grid.owner(self, cell: Cell) -> RegionId? {
+  if @has(cell) { @owners[cell.row][cell.column] } else { none }
+}
+
+// Lists the cells a row at a time.
+pub fn Grid.cells(self) -> List<Cell> {
+  claim every cell: Cell { result.has(cell) == @has(cell) }
+  claim result.size == @rows.size * @columns.size
+
+  var cells = List<Cell>()
+  for row in 0..@rows.size {
+    for column in 0..@columns.size { cells.push(Cell { row, column }) }
+  }
+
+  cells
+}
+
+// Painting with none erases, and painting outside the grid does nothing.
+pub fn Grid.paint(edit self, cell: Cell, owner: RegionId?) {
+  claim @columns == old @columns and @rows == old @rows
+  claim every other: Cell {
+    @owner(other) == if other == cell and @has(cell) { owner } else { (old self).owner(other) }
+  }
+
+  if @has(cell) { @owners[cell.row][cell.column] = owner }
+}
+
+pub fn Grid.resize_track(edit self, axis: Axis, index: Size, track: Track) {
+  require index < @tracks(axis).size
+
+  match axis {
+    :row => @rows[index] = track
+    :column => @columns[index] = track
+  }
+}
+
+// The new track copies the paint as well as the size, so the regions that cross it stay whole.
+pub fn Grid.duplicate_track(edit self, axis: Axis, index: Size) {
+  require index < @tracks(axis).size < max_tracks
+
+  match axis {
+    :row => {
+      @rows.insert(index, @rows[index])
+      @owners.insert(index, @owners[index])
+    }
+    :column => {
+      @columns.insert(index, @columns[index])
+      for edit line in @owners { line.insert(index, line[index]) }
+    }
+  }
+}
+
+pub fn Grid.remove_track(edit self, axis: Axis, index: Size) {
+  require index < @tracks(axis).size and @tracks(axis).size > 1
+
+  match axis {
+    :row => {
+      _ = @rows.remove(index)
+      _ = @owners.remove(index)
+    }
+    :column => {
+      _ = @columns.remove(index)
+      for edit line in @owners { _ = line.remove(index) }
+    }
+  }
+}

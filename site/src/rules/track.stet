@@ -1,0 +1,24 @@
+// A track is one row or one column of a grid.
+import json { Json }
+
+pub type Pixels = Int where 1 <= it <= 4000, "Use from 1 to 4000 pixels."
+pub type Shares = Int where 1 <= it <= 24, "Use from 1 to 24 shares."
+
+// A track has a fixed size, or takes some shares of the space that the fixed ones leave.
+pub type Track = fixed(Pixels) | share(Shares)
+pub Track is Json
+
+pub fn Track.pixels(self) -> Int {
+  if self is :fixed(pixels) { pixels } else { 0 }
+}
+
+pub fn Track.shares(self) -> Int {
+  if self is :share(shares) { shares } else { 0 }
+}
+
+pub fn Track.label(self) -> Text {
+  match self {
+    :fixed(pixels) => "{pixels}px"
+    :share(shares) => "{shares}fr"
+  }
+}
