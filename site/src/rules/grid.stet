@@ -63,6 +63,24 @@ pub fn Grid.paint(edit self, cell: Cell, owner: RegionId?) {
   if @has(cell) { @owners[cell.row][cell.column] = owner }
 }
 
+// A grid with the same tracks, in which every cell has been painted afresh.
+pub fn Grid.repainted(self, owner_of: fn(Cell) -> RegionId?) -> Grid {
+  owners = List.filled_by(@rows.size, row => {
+    List.filled_by(@columns.size, column => owner_of(Cell { row, column }))
+  })
+
+  Grid { ..self, owners }
+}
+
+// The regions that have at least one cell.
+pub fn Grid.regions(self) -> Set<RegionId> {
+  claim every cell: Cell {
+    if @owner(cell) is some(id) { result.has(id) }
+  }
+
+  Set.of(@cells().filter_map(cell => @owner(cell)))
+}
+
 pub fn Grid.resize_track(edit self, axis: Axis, index: Size, track: Track) {
   require index < @tracks(axis).size
 

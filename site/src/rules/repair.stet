@@ -1,0 +1,93 @@
+// Finds the smallest change that turns a misshapen region into one solid rectangle.
+import ./grid { Cell, Grid, RegionId }
+import ./shape { Rect, fills, is_left_out, shape_of }
+
+// The grid once the region has been given the whole rectangle, and erased everywhere else.
+pub fn reshaped(grid: Grid, id: RegionId, rect: Rect) -> Grid {
+  claim result.columns == grid.columns and result.rows == grid.rows
+  claim if rect.fits(grid) { fills(result, id, rect) }
+  claim every cell: Cell {
+    if not rect.has(cell) and grid.owner(cell) != id { result.owner(cell) == grid.owner(cell) }
+  }
+
+  grid.repainted(cell => {
+    if rect.has(cell) { id } else if grid.owner(cell) == id { none } else { grid.owner(cell) }
+  })
+}
+
+// Whether reshaping the region to this rectangle adds the cell to it, or takes the cell from it.
+pub fn is_changed(grid: Grid, id: RegionId, rect: Rect, cell: Cell) -> Bool {
+  rect.has(cell) != (grid.owner(cell) == id)
+}
+
+pub proof fn changed_cells_are_those_that_differ(grid: Grid, id: RegionId, rect: Rect, cell: Cell) {
+  require rect.fits(grid)
+  claim if reshaped(grid, id, rect) returns after {
+    is_changed(grid, id, rect, cell) == (after.owner(cell) != grid.owner(cell))
+  }
+}
+
+// A repair mustn't wipe out another region or bend a solid one. Otherwise two repairs could go on
+// undoing each other forever.
+fn spares(before: Grid, after: Grid, id: RegionId) -> Bool {
+  match shape_of(after, id) {
+    :solid(_) => true
+    :misshapen(_) => shape_of(before, id) is :misshapen(_)
+    :left_out => shape_of(before, id) is :left_out
+  }
+}
+
+pub fn is_harmless(grid: Grid, id: RegionId, rect: Rect) -> Bool {
+  after = reshaped(grid, id, rect)
+  grid.regions().all(other => other == id or spares(grid, after, other))
+}
+
+pub proof fn neighbors_survive(grid: Grid, id: RegionId, rect: Rect, cell: Cell, other: RegionId) {
+  require grid.owner(cell) == other and other != id
+  require is_harmless(grid, id, rect)
+
+  spec after = reshaped(grid, id, rect)
+  claim not is_left_out(after, other)
+  claim if shape_of(grid, other) is :solid(_) { shape_of(after, other) is :solid(_) }
+}
+
+// Of the harmless rectangles, this returns the one that changes the fewest cells. A tie goes to the
+// larger one, which keeps more of what was painted.
+pub fn smallest_repair(grid: Grid, id: RegionId) -> Rect? {
+  claim if result is some(best) { best.fits(grid) and is_harmless(grid, id, best) }
+  claim every rect: Rect {
+    if rect.fits(grid) and is_harmless(grid, id, rect) {
+      result is some(best)
+        and cost(grid, id, best, grid.cells()) <= cost(grid, id, rect, grid.cells())
+    }
+  }
+
+  cells = grid.cells()
+  largest_first = all_rects(grid).sorted_by(rect => -rect.area())
+  cheapest_first = largest_first.sorted_by(rect => cost(grid, id, rect, cells))
+  cheapest_first.first_where(rect => is_harmless(grid, id, rect))
+}
+
+fn cost(grid: Grid, id: RegionId, rect: Rect, cells: [Cell]) -> Int {
+  cells.count(cell => is_changed(grid, id, rect, cell))
+}
+
+fn all_rects(grid: Grid) -> List<Rect> {
+  claim every rect: Rect { result.has(rect) == rect.fits(grid) }
+
+  cells = grid.cells()
+  var rects = List<Rect>()
+  for done, first in cells {
+    invariant every rect: Rect {
+      rects.has(rect) == (cells[..done].has(rect.first()) and cells.has(rect.last()))
+    }
+
+    for last in cells {
+      if first.row <= last.row and first.column <= last.column {
+        rects.push(Rect.between(first, last))
+      }
+    }
+  }
+
+  rects
+}
