@@ -1,0 +1,94 @@
+// The layouts of a design, which divide all the screen widths between them.
+import json { Json }
+import ./grid { Grid }
+
+pub const max_layouts = 6
+pub const max_breakpoint = 3840
+
+pub type Breakpoint = Int where 0 <= it <= max_breakpoint
+pub type Spacing = Int where 0 <= it <= 400, "Use from 0 to 400 pixels."
+
+// The gap is between tracks, and the margin is around the whole grid.
+pub data Layout { name: Text, grid: Grid, gap: Spacing = 16, margin: Spacing = 16 }
+
+// Screen widths that begin at `from` and stop just short of `until`, or go on forever.
+pub data Widths { from: Int, until: Int? }
+
+pub fn Widths.has(self, width: Int) -> Bool {
+  @from <= width and (@until is not some(until) or width < until)
+}
+
+pub fn Widths.label(self) -> Text {
+  until = @until else return if @from == 0 { "every width" } else { "{@from} px and up" }
+  if until == @from + 1 { "{@from} px" } else { "{@from}–{until - 1} px" }
+}
+
+pub fn Widths.nearest(self, width: Int) -> Int {
+  max(@from, if @until is some(until) { min(width, until - 1) } else { width })
+}
+
+// Only the width at which each layout starts is kept. It ends where the next one starts, so there
+// is no way to write down a gap or an overlap.
+pub type Layouts { pub readonly all: List<Layout>, pub readonly starts: List<Breakpoint> }
+  claim 1 <= @all.size <= max_layouts and @starts.size == @all.size
+  claim @starts[0] == 0
+  claim every later in 0..@starts.size {
+    every earlier in 0..later { @starts[earlier] < @starts[later] }
+  }
+
+pub Layouts is Json
+
+pub fn Layouts.new(take only: Layout) -> Layouts { Layouts { all: [only], starts: [0] } }
+
+pub fn Layouts.widths(self, index: Size) -> Widths {
+  require index < @all.size
+
+  until: Int? = if index + 1 < @starts.size { @starts[index + 1] } else { none }
+  Widths { from: @starts[index], until }
+}
+
+// Each screen width belongs to this layout, and to no other.
+pub fn Layouts.index_at(self, width: Int) -> Size {
+  require width >= 0
+  claim result < @all.size
+  claim every index in 0..@all.size { @widths(index).has(width) == (index == result) }
+
+  @starts.find_last_where(start => start <= width) else panic("the first layout starts at 0")
+}
+
+pub fn Layouts.set(edit self, index: Size, take layout: Layout) {
+  require index < @all.size
+
+  @all[index] = layout
+}
+
+// The breakpoint stops short of its neighbors, so that every layout keeps at least one width.
+pub fn Layouts.move_start(edit self, index: Size, wanted: Int) {
+  require 1 <= index < @all.size
+  claim @all == old @all
+  claim every other in 0..@all.size { other == index or @starts[other] == old @starts[other] }
+
+  highest = if index + 1 < @starts.size { @starts[index + 1] - 1 } else { max_breakpoint }
+  @starts[index] = wanted.clamp(@starts[index - 1] + 1, highest)
+}
+
+pub fn Layouts.can_split(self, width: Int) -> Bool {
+  @all.size < max_layouts and 0 < width <= max_breakpoint and not @starts.has(width)
+}
+
+// Starts a new layout at this width, as a copy of the one that had it.
+pub fn Layouts.split(edit self, width: Int, name: Str) {
+  require @can_split(width)
+
+  index = @index_at(width)
+  @all.insert(index + 1, Layout { ..@all[index], name })
+  @starts.insert(index + 1, width)
+}
+
+// Its widths go to the layout before it, or to the one after if it was the first.
+pub fn Layouts.remove(edit self, index: Size) {
+  require index < @all.size and @all.size > 1
+
+  _ = @all.remove(index)
+  _ = @starts.remove(max(index, 1))
+}
