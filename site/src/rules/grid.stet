@@ -72,6 +72,10 @@ pub fn Grid.repainted(self, owner_of: fn(Cell) -> RegionId?) -> Grid {
   Grid { ..self, owners }
 }
 
+pub fn Grid.without(self, id: RegionId) -> Grid {
+  @repainted(cell => if @owner(cell) == id { none } else { @owner(cell) })
+}
+
 // The regions that have at least one cell.
 pub fn Grid.regions(self) -> Set<RegionId> {
   claim every cell: Cell {

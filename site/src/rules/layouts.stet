@@ -32,6 +32,7 @@ pub fn Widths.nearest(self, width: Int) -> Int {
 pub type Layouts { pub readonly all: List<Layout>, pub readonly starts: List<Breakpoint> }
   claim 1 <= @all.size <= max_layouts and @starts.size == @all.size
   claim @starts[0] == 0
+  // allow(slow-guard): There are at most six layouts.
   claim every later in 0..@starts.size {
     every earlier in 0..later { @starts[earlier] < @starts[later] }
   }

@@ -1,0 +1,29 @@
+// A design is the whole document: what gets saved, and what Undo brings back.
+import json { Json }
+import ./grid { RegionId }
+import ./layouts { Layout, Layouts }
+import ./regions { Regions }
+
+pub type Narrowest = Int where 200 <= it <= 1200, "Use from 200 to 1200 pixels."
+
+// Every region is too narrow on a small enough screen, so widths are checked from `narrowest` up.
+pub data Design { regions: Regions, layouts: Layouts, narrowest: Narrowest = 320 }
+pub Design is Json
+
+// Its paint goes too, or the next region to get this id would inherit that.
+pub fn Design.remove_region(edit self, id: RegionId) {
+  @regions.remove(id)
+  for index, layout in copy @layouts.all {
+    @layouts.set(index, Layout { ..layout, grid: layout.grid.without(id) })
+  }
+}
+
+// Reading JSON tests the rules of each type. This adds that all the paint belongs to some region.
+pub fn read_design(text: Str) -> Design? {
+  design = try json.try_decode<Design>(text)
+  for layout in design.layouts.all {
+    if layout.grid.regions().any(id => design.regions.get(id) is none) { return none }
+  }
+
+  design
+}

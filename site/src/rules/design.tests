@@ -1,0 +1,38 @@
+import ./examples { Example }
+import ./names { NameError }
+import ./pictures { picture_of }
+
+test "a new region takes a removed one's id, but none of its paint" {
+  var design = Example.magazine.design()
+  design.remove_region(1)
+  expect design.regions.add("hero") == 1
+  expect design.layouts.all.map(layout => picture_of(layout.grid))
+    == ["aa/cc/../ee", "aaa/.../ccd/eee", "aaaa/.ccd/.ccd/.eee"]
+}
+
+test "two regions can't have one name" {
+  var regions = Example.magazine.design().regions
+  expect regions.add("menu") fails NameError.taken
+  expect regions.rename(0, "menu") fails NameError.taken
+  regions.rename(1, "menu")
+  regions.move(0, 2)
+  expect regions.all.map(region => region.name).join(" ") == "menu article header sidebar footer"
+}
+
+test "every example reads back" (example: Example) {
+  expect read_design(json.encode(example.design())) == example.design()
+}
+
+test "a file that breaks a rule is refused" {
+  text = json.encode(Example.magazine.design())
+  (right, wrong) = each(
+    ("[0,600,1024]", "[0,600,600]"),
+    ("[0,600,1024]", "[100,600,1024]"),
+    (`"name":"menu"`, `"name":"header"`),
+    (`"name":"menu"`, `"name":"a}b"`),
+    ("[2,2,3]", "[2,2]"),
+    ("[2,2,3]", "[2,2,9]"),
+  )
+  expect text.contains(right)
+  expect read_design(text.replace(right, wrong)) is none
+}

@@ -1,0 +1,80 @@
+// The named parts of a page, which all of its layouts share.
+import json { Json }
+import ./grid { RegionId }
+import ./names { Name, NameError }
+
+pub const max_regions = 12
+
+pub type LeastWidth = Int where 0 <= it <= 4000, "Use from 0 to 4000 pixels."
+
+// The HTML element that holds a region.
+pub type Tag = header | nav | main | article | section | figure | aside | footer
+
+// A region is too narrow wherever it has less than its `least_width`.
+pub data Region { key id: RegionId, name: Name, tag: Tag = :section, least_width: LeastWidth = 120 }
+
+// They're in reading order, which is their order in the HTML.
+pub type Regions { pub readonly all: List<Region> }
+  claim @all.size <= max_regions
+  // allow(slow-guard): There are at most twelve regions.
+  claim every later in 0..@all.size {
+    every earlier in 0..later {
+      @all[earlier].id != @all[later].id and @all[earlier].name != @all[later].name
+    }
+  }
+
+pub Regions is Json
+
+pub fn Regions.new() -> Regions { Regions { all: [] } }
+
+pub fn Regions.get(self, id: RegionId) -> Region? { @all[try @position(id)] }
+
+pub fn Regions.position(self, id: RegionId) -> Size? { @all.find_where(region => region.id == id) }
+
+pub fn Regions.is_full(self) -> Bool { @all.size == max_regions }
+
+// The id is the lowest that's free, since it also picks the region's color.
+pub fn Regions.add(edit self, name: Name) -> RegionId {
+  require not @is_full()
+
+  if @all.any(region => region.name == name) { fail NameError.taken }
+  var id = 0
+  while @all.any(region => region.id == id) { id += 1 }
+  @all.push(Region { id, name, tag: likely_tag(name) })
+  id
+}
+
+fn likely_tag(name: Str) -> Tag {
+  match name {
+    "menu" => :nav
+    "sidebar" => :aside
+    "hero" | "picture" => :figure
+    else => Tag.from_name(name) else :section
+  }
+}
+
+pub fn Regions.rename(edit self, id: RegionId, name: Name) {
+  if @all.any(region => region.name == name and region.id != id) { fail NameError.taken }
+  if @position(id) is some(at) { @all[at].name = name }
+}
+
+pub fn Regions.set_tag(edit self, id: RegionId, tag: Tag) {
+  if @position(id) is some(at) { @all[at].tag = tag }
+}
+
+pub fn Regions.set_least_width(edit self, id: RegionId, least_width: LeastWidth) {
+  if @position(id) is some(at) { @all[at].least_width = least_width }
+}
+
+pub fn Regions.remove(edit self, id: RegionId) {
+  if @position(id) is some(at) { _ = @all.remove(at) }
+}
+
+// Moves a region to another place in the reading order.
+pub fn Regions.move(edit self, id: RegionId, to: Size) {
+  require to < @all.size
+  claim is_permutation(@all, old @all)
+
+  region = @all.remove(@position(id) else return)
+  @all.insert(to, region)
+}
