@@ -170,6 +170,8 @@ fn assemble(
   var layouts = Layouts(phone.layout("Phone", regions))
   layouts.split(600, "Tablet")
   layouts.set(1, tablet.layout("Tablet", regions))
+
+  // allow(slow-guard): There are only two breakpoints to look through.
   layouts.split(1024, "Desktop")
   layouts.set(2, desktop.layout("Desktop", regions))
   Design { regions, layouts }

@@ -79,7 +79,6 @@ pub fn Layouts.can_split(self, width: Int) -> Bool {
 
 // Starts a new layout at this width, as a copy of the one that had it.
 pub fn Layouts.split(edit self, width: Int, name: Str) {
-  // allow(slow-guard): There are at most six layouts.
   require @can_split(width)
 
   index = @index_at(width)
