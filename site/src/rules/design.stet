@@ -10,11 +10,17 @@ pub type Narrowest = Int where 200 <= it <= 1200, "Use from 200 to 1200 pixels."
 pub data Design { regions: Regions, layouts: Layouts, narrowest: Narrowest = 320 }
 pub Design is Json
 
+pub fn Design.change_layout(edit self, index: Size, make_change: fn(edit Layout)) {
+  var layout = @layouts.all[index]
+  make_change(edit layout)
+  @layouts.set(index, layout)
+}
+
 // Its paint goes too, or the next region to get this id would inherit that.
 pub fn Design.remove_region(edit self, id: RegionId) {
   @regions.remove(id)
-  for index, layout in copy @layouts.all {
-    @layouts.set(index, Layout { ..layout, grid: layout.grid.without(id) })
+  for index in 0..@layouts.all.size {
+    @change_layout(index, layout => layout.grid = layout.grid.without(id))
   }
 }
 

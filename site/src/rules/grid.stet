@@ -8,6 +8,10 @@ pub type RegionId = Int
 pub type Axis = row | column
 pub data Cell { row: Int, column: Int }
 
+pub fn Cell.moved(self, down: Int, across: Int) -> Cell {
+  Cell { row: @row + down, column: @column + across }
+}
+
 pub type Grid {
   pub readonly columns: List<Track>,
   pub readonly rows: List<Track>,

@@ -1,0 +1,10 @@
+test "each track gets 11 percent, and the rest goes by its size" {
+  edges = edges_of([:fixed(100), :share(1), :share(2)], 1000)
+  expect edges.map(edge => edge.to_fixed(1)) == ["0.0", "17.7", "48.8", "100.0"]
+  expect [-1.0, 0.0, 17.0, 18.0, 99.0, 101.0].map(x => track_at(edges, x)) == [-1, 0, 0, 1, 2, 3]
+}
+
+test "a line has a cell at each step" {
+  line = cells_along(Cell { row: 1, column: 3 }, Cell { row: 0, column: 0 })
+  expect line.map(cell => (cell.row, cell.column)) == [(1, 3), (1, 2), (0, 1), (0, 0)]
+}

@@ -1,0 +1,92 @@
+// The design that's open, with its history. Every change to it goes through this file.
+import storage
+import extra/undo
+import ../rules/design { Design, read_design }
+import ../rules/examples { Example }
+import ../rules/layouts { Layout }
+
+// Undo brings back the width too, so that it shows the layout that it changes.
+data Step { design: Design, width: Size }
+
+live store = storage.slot(
+  "design",
+  Example.magazine.design(),
+  from_text: read_design,
+  on.outside_change: forget_history(),
+)
+
+var history = undo.History<Step>.new()
+
+// What a drag has made of the design so far. It's shown, but isn't saved until the drag ends.
+var draft: Design? = none
+
+// The screen width that's being looked at. It decides which layout is being painted.
+pub var width: Size = 1280
+
+pub live saved = @store.value
+pub live shown = @draft else @saved
+pub live regions = @shown.regions
+pub live layouts = @shown.layouts
+pub live index = @layouts.index_at(@width)
+pub live layout = @layouts.all[@index]
+pub live grid = @layout.grid
+pub live can_undo = @history.can_undo()
+pub live can_redo = @history.can_redo()
+
+// Makes one change, which is one step for Undo. It calls off any drag that's under way.
+pub fn change<E>(make_change: fn(edit Design) fails E) fails E {
+  var next = copy @saved
+  make_change(edit next)
+  save(next)
+}
+
+pub fn change_layout(make_change: fn(edit Layout)) {
+  change(it => it.change_layout(@index, make_change))
+}
+
+pub fn begin_drag() { @draft = @saved }
+
+// This does nothing if the drag has been called off.
+pub fn drag(make_change: fn(edit Design)) {
+  if edit @draft is some(draft) { make_change(edit draft) }
+}
+
+pub fn end_drag() { save(@draft.take() else return) }
+
+pub fn cancel_drag() { @draft = none }
+
+fn save(next: Design) {
+  cancel_drag()
+  if next == @saved { return }
+  @history.record(this_step())
+  @store.set(next)
+}
+
+pub fn step_back() {
+  if @draft is not none { return cancel_drag() }
+  var step = this_step()
+  if @history.undo(edit step) { restore(step) }
+}
+
+pub fn step_forward() {
+  var step = this_step()
+  if @history.redo(edit step) { restore(step) }
+}
+
+fn this_step() -> Step { Step { design: @saved, width: @width } }
+
+fn restore(step: Step) {
+  look_at(step.width)
+  @store.set(step.design)
+}
+
+// After another tab has changed the design, Undo would erase that tab's work.
+fn forget_history() {
+  cancel_drag()
+  @history.clear()
+}
+
+pub fn look_at(screen: Size) {
+  cancel_drag()
+  @width = screen
+}

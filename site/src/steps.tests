@@ -1,0 +1,36 @@
+// What the page tests do and read again and again. Rows and columns count from 1, as on the page.
+import test_tabs { BrowserTab, css }
+
+// The magazine's desktop layout, which is what a first visit shows.
+pub const first_picture = "hhhh/maas/maas/mfff"
+
+pub fn cell(row: Int, column: Int) -> Text { css("#cell-{row - 1}-{column - 1}") }
+
+// Presses on one cell and moves to another, without letting go.
+pub fn begin_stroke(tab: BrowserTab, from: Str, to: Str) {
+  tab.hover(from)
+  tab.pointer_down()
+  tab.point_at(to, 12.0, 12.0)
+}
+
+pub fn stroke(tab: BrowserTab, from: Str, to: Str) {
+  begin_stroke(tab, from, to)
+  tab.pointer_up()
+}
+
+// The canvas, with the first letter of each cell's region, or a dot if it's empty.
+pub fn picture(tab: BrowserTab) -> Text {
+  rows = tab.count(css(".cell[id$='-0']"))
+  columns = tab.count(css(".cell[id^='cell-0-']"))
+  var letters = ""
+  for row in 1..=rows {
+    if row > 1 { letters.add("/") }
+    for column in 1..=columns {
+      label = tab.name_of(cell(row, column))
+      name = label.cut_text(": ").1 else panic("a cell's label names its region")
+      letters.add(if name == "empty" { "." } else { name.first_bytes(1) })
+    }
+  }
+
+  letters
+}

@@ -1,0 +1,65 @@
+import test_tabs { css, open_tab }
+import ../steps { begin_stroke, cell, first_picture, picture, stroke }
+
+with test_tabs
+
+test "a quick stroke paints every cell that it crosses, and is still there after a reload" {
+  tab = open_tab("/")
+  expect picture(tab) == first_picture
+  stroke(tab, cell(2, 1), cell(2, 4))
+  tab.hover(cell(3, 1))
+  expect picture(tab) == "hhhh/hhhh/maas/mfff"
+  tab.reload()
+  expect picture(tab) == "hhhh/hhhh/maas/mfff"
+}
+
+test "a box gives back what it covered as it shrinks" {
+  tab = open_tab("/")
+  tab.click("Box")
+  begin_stroke(tab, cell(4, 4), cell(2, 1))
+  expect picture(tab) == "hhhh/hhhh/hhhh/hhhh"
+  tab.point_at(cell(3, 3), 12.0, 12.0)
+  tab.pointer_up()
+  expect picture(tab) == "hhhh/maas/mahh/mfhh"
+}
+
+test "a stroke that leaves the grid erases nothing while it's outside" {
+  tab = open_tab("/")
+  tab.click("Eraser")
+  begin_stroke(tab, cell(1, 1), cell(1, 1))
+  tab.point_at(cell(1, 1), 12.0, -10.0)
+  tab.point_at(cell(1, 4), 12.0, -10.0)
+  tab.pointer_up()
+  expect picture(tab) == ".hhh/maas/maas/mfff"
+}
+
+test "Escape calls off a stroke, and so does an interrupted touch" {
+  tab = open_tab("/")
+  begin_stroke(tab, cell(2, 1), cell(2, 3))
+  tab.press("escape")
+  tab.point_at(cell(3, 3), 12.0, 12.0)
+  tab.pointer_up()
+  expect picture(tab) == first_picture
+
+  tab.finger_down(cell(2, 2), 12.0, 12.0)
+  expect picture(tab) == "hhhh/mhas/maas/mfff"
+  tab.cancel_touch()
+  expect picture(tab) == first_picture
+}
+
+test "a second finger doesn't join a stroke" {
+  tab = open_tab("/")
+  tab.finger_down(cell(2, 1), 12.0, 12.0)
+  tab.finger_down(cell(4, 4), 12.0, 12.0, finger: 2)
+  tab.finger_up(finger: 2)
+  tab.finger_move(cell(2, 2), 12.0, 12.0)
+  tab.finger_up()
+  expect picture(tab) == "hhhh/hhas/maas/mfff"
+}
+
+test "the keys paint too" {
+  tab = open_tab("/")
+  tab.focus(cell(1, 1))
+  for key in ["left", "down", "space", "shift+right", "down", "right", "enter"] { tab.press(key) }
+  expect picture(tab) == "hhhh/hhas/mahs/mfff"
+}

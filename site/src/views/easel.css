@@ -1,0 +1,1 @@
+.board { display: grid; height: 22rem; }
