@@ -12,7 +12,7 @@ body { background: var(--desk); }
 
 .app { max-width: 110rem; margin-inline: auto; padding: 0 1rem 1rem; }
 
-.workspace { display: grid; gap: 0.75rem; }
+.workspace { display: grid; grid-template-columns: 15rem 1fr; gap: 0.75rem; }
 
 .panel {
   display: flex;
@@ -52,3 +52,13 @@ body { background: var(--desk); }
   font-size: 0.7rem;
   font-weight: 700;
 }
+
+.hint { margin: 0; color: var(--muted-foreground); font-size: 0.8rem; }
+
+/* A small field, with its label beside it. */
+.field { display: flex; align-items: center; gap: 0.4rem; font-size: 0.8rem; white-space: nowrap; }
+.field :is(input, select, .input) { min-width: 0; min-height: 0; height: 1.9rem; }
+.field > :is(input, select, .input) { background-color: var(--card); }
+.field .input { gap: 0.15rem; width: 4.8rem; padding-inline: 0.5rem; }
+.field input[type="number"] { padding: 0; appearance: textfield; font-variant-numeric: tabular-nums; }
+.field input::-webkit-inner-spin-button { display: none; }

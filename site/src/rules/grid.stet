@@ -73,7 +73,7 @@ pub fn Grid.repainted(self, owner_of: fn(Cell) -> RegionId?) -> Grid {
     List.filled_by(@columns.size, column => owner_of(Cell { row, column }))
   })
 
-  Grid { ..self, owners }
+  Grid { ..copy self, owners }
 }
 
 pub fn Grid.without(self, id: RegionId) -> Grid {

@@ -4,8 +4,9 @@ import ./grid { RegionId }
 import ./names { Name, NameError }
 
 pub const max_regions = 12
+pub const max_least_width = 4000
 
-pub type LeastWidth = Int where 0 <= it <= 4000, "Use from 0 to 4000 pixels."
+pub type LeastWidth = Int where 0 <= it <= max_least_width
 
 // The HTML element that holds a region.
 pub type Tag = header | nav | main | article | section | figure | aside | footer

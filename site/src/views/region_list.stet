@@ -1,0 +1,136 @@
+// The regions, which are both the palette to paint from and the reading order.
+import icons { Icon }
+import extra/sortable { Sortable }
+import ../rules/names { read_name }
+import ../rules/regions { Region, Tag, max_least_width, max_regions }
+import ../rules/shape { shape_of }
+import ../state/editor
+import ../state/painter
+import ./colors { hue_of }
+import ./number_field { NumberField }
+
+pub view RegionList() {
+  <section class="panel regions" aria-label="Regions">
+    <header><h2>"Regions"</h2></header>
+    <p class="hint">
+      if editor.regions.all.is_empty() {
+        "There are none yet. Name one to start painting."
+      } else {
+        "Pick one to paint with. Drag them into the order they should be read in."
+      }
+    </p>
+    <Sortable
+      items={editor.regions.all}
+      id={region => region.id}
+      name={region => region.name}
+      label="Reading order"
+      class="region-rows"
+      on.move={editor.change(it => it.regions.move(value.id, value.to.index))}
+    >
+      view row(region) { <Swatch region={region}/> }
+    </Sortable>
+    <NewRegion/>
+    if painter.region is some(region) { <Settings key={region.id} region={region}/> }
+  </section>
+}
+
+view Swatch(region: Region) {
+  position = editor.regions.position(region.id) else return
+
+  <button
+    class="swatch plain tinted"
+    style.--hue={hue_of(region.id)}
+    aria-label="Paint {region.name}"
+    aria-pressed={painter.region?.id == region.id}
+    on.click={painter.pick_region(region.id)}
+  >
+    <b class="ordinal">"{position + 1}"</b>
+    <span class="name">{region.name}</span>
+    match shape_of(editor.grid, region.id) {
+      :left_out => <small>"hidden"</small>
+      :misshapen(_) => <small class="danger">"misshapen"</small>
+      :solid(_) => {}
+    }
+  </button>
+}
+
+view NewRegion() {
+  var typed = ""
+  var complaint = ""
+
+  fn add() {
+    editor.change(it => painter.pick_region(it.regions.add(read_name(@typed)))) catch error {
+      @complaint = error.message
+      return
+    }
+
+    @typed = ""
+  }
+
+  if editor.regions.is_full() {
+    <p class="hint">"A design can have up to {max_regions} regions."</p>
+  } else {
+    <form class="new-region" on.submit={add()}>
+      <input
+        aria-label="New region"
+        placeholder="New region"
+        autocomplete="off"
+        value={edit @typed}
+        on.input={@complaint = ""}
+      />
+      <button class="icon" aria-label="Add region"><Icon name={icons.plus}/></button>
+    </form>
+    <Complaint text={@complaint}/>
+  }
+}
+
+view Settings(region: Region) {
+  var complaint = ""
+
+  fn rename(typed: Str) {
+    @complaint = ""
+    editor.change(it => it.regions.rename(region.id, read_name(typed))) catch error {
+      @complaint = error.message
+    }
+  }
+
+  <div
+    class="settings tinted"
+    style.--hue={hue_of(region.id)}
+    role="group"
+    aria-label="Chosen region"
+  >
+    <label class="field">
+      "Name"
+      <input autocomplete="off" value={region.name[..]} on.change={rename(value)}/>
+    </label>
+    <Complaint text={@complaint}/>
+    <label class="field">
+      "Element"
+      <select
+        value={region.tag}
+        on.change={editor.change(it => it.regions.set_tag(region.id, value))}
+      >
+        for tag in Tag.all { <option value={tag.name}>{tag.name}</option> }
+      </select>
+    </label>
+    <NumberField
+      label="Min. width"
+      number={region.least_width}
+      least={0}
+      most={max_least_width}
+      on.set={editor.change(it => it.regions.set_least_width(region.id, value))}
+    />
+    <button
+      class="ghost small"
+      // The next region takes this one's place, and a double click would remove that too.
+      on.click={if event.click_count < 2 { editor.change(it => it.remove_region(region.id)) }}
+    >
+      <Icon name={icons.trash_2}/>"Remove region"
+    </button>
+  </div>
+}
+
+view Complaint(text: Str) {
+  if not text.is_empty() { <small class="danger" role="alert">{text}</small> }
+}
