@@ -1,11 +1,13 @@
 import widgets/toasts
 import widgets/tooltips
-import ./state/painter
+import ./state/commands
 import ./views/easel { Easel }
 import ./views/region_list { RegionList }
+import ./views/top_bar { TopBar }
 
 view Page() {
-  <div class="app" on.keydown.escape={painter.cancel()}>
+  <div class="app" on.keydown={commands.press(event)}>
+    <TopBar/>
     <main class="workspace"><RegionList/><Easel/></main>
     <toasts.ToastList/>
     <tooltips.Tooltips/>

@@ -31,6 +31,12 @@ pub fn pick_region(id: RegionId) {
   if @tool is :eraser { pick_tool(:brush) }
 }
 
+pub fn pick_next_region() {
+  all = editor.regions.all
+  at = all.find_where(other => @region?.id == other.id) else return
+  pick_region(all[(at + 1) % all.size].id)
+}
+
 pub fn dab(cell: Cell) {
   owner = @ink
   editor.change_layout(it => it.grid.paint(cell, owner))

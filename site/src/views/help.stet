@@ -1,0 +1,31 @@
+import widgets/dialog { Dialog }
+import widgets/shortcuts
+import ../state/commands
+
+pub view Help(on.close) {
+  <Dialog aria-label="How it works" on.close={on.close()}>
+    <div class="stack">
+      <header class="row">
+        <h2>"How it works"</h2>
+        <button class="end small" on.click={on.close()}>"Close"</button>
+      </header>
+      <p>
+        <b>"Pick a layout on the ruler. "</b>
+        "Each screen width belongs to exactly one. Drag the line between two to move the breakpoint."
+      </p>
+      <p>
+        <b>"Paint its regions. "</b>
+        "Click a row's or a column's size to change it. The dotted line follows the reading order, "
+        "and turns red where it goes backward."
+      </p>
+      <p>
+        <b>"Take the CSS. "</b>
+        "It appears once every region is one solid rectangle. A region that you leave out of a "
+        "layout is hidden there."
+      </p>
+      <h3>"Keys"</h3>
+      <p>"On the grid, the arrows move, Space paints, and Shift with an arrow does both."</p>
+      <shortcuts.Sheet commands={commands.all}/>
+    </div>
+  </Dialog>
+}

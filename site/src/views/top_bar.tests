@@ -1,0 +1,50 @@
+import test_tabs { open_tab }
+import ../steps { begin_stroke, cell, first_picture, picture, stroke }
+
+with test_tabs
+
+test "a whole stroke is one step for Undo, and one that changes nothing is none" {
+  tab = open_tab("/")
+  stroke(tab, cell(1, 1), cell(1, 4))
+  expect tab.is_disabled("Undo")
+  stroke(tab, cell(2, 1), cell(2, 4))
+  tab.click("Undo")
+  expect picture(tab) == first_picture and tab.is_disabled("Undo")
+  tab.click("Redo")
+  expect picture(tab) == "hhhh/hhhh/maas/mfff" and tab.is_disabled("Redo")
+}
+
+test "Undo in the middle of a stroke takes back only that stroke" {
+  tab = open_tab("/")
+  tab.click(cell(4, 4))
+  begin_stroke(tab, cell(2, 1), cell(2, 2))
+  tab.press("ctrl+z")
+  tab.point_at(cell(2, 4), 12.0, 12.0)
+  tab.pointer_up()
+  expect picture(tab) == "hhhh/maas/maas/mffh"
+}
+
+test "two tabs share a design, and neither erases the other's work" {
+  (first, second) = (open_tab("/"), open_tab("/"))
+  first.click(cell(2, 1))
+  begin_stroke(first, cell(3, 1), cell(3, 2))
+  second.press_in(cell(4, 4), "enter")
+  first.pointer_up()
+  expect picture(first) == "hhhh/haas/maas/mffh" and picture(second) == picture(first)
+  expect first.is_disabled("Undo")
+}
+
+test "shortcuts work, except while typing" {
+  tab = open_tab("/")
+  tab.press("n")
+  tab.type("New region", "next")
+  tab.press_in(cell(1, 1), "enter")
+  tab.press("e")
+  tab.press_in(cell(1, 4), "enter")
+  expect picture(tab) == "mhh./maas/maas/mfff"
+
+  tab.press("?")
+  expect tab.is_visible("Pick the next region")
+  tab.click("Close")
+  expect not tab.is_visible("Pick the next region")
+}
