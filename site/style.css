@@ -8,7 +8,7 @@
   --font-heading: "Iowan Old Style", "Palatino Linotype", Palatino, Georgia, serif;
 }
 
-body { background: var(--desk); }
+html, body { background: var(--desk); }
 
 .app { max-width: 110rem; margin-inline: auto; padding: 0 1rem 1rem; }
 
@@ -60,5 +60,5 @@ body { background: var(--desk); }
 .field :is(input, select, .input) { min-width: 0; min-height: 0; height: 1.9rem; }
 .field > :is(input, select, .input) { background-color: var(--card); }
 .field .input { gap: 0.15rem; width: 4.8rem; padding-inline: 0.5rem; }
-.field input[type="number"] { padding: 0; appearance: textfield; font-variant-numeric: tabular-nums; }
+.field input[type="number"] { height: auto; padding: 0; appearance: textfield; font-variant-numeric: tabular-nums; }
 .field input::-webkit-inner-spin-button { display: none; }

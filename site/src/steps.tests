@@ -6,6 +6,11 @@ pub const first_picture = "hhhh/maas/maas/mfff"
 
 pub fn cell(row: Int, column: Int) -> Text { css("#cell-{row - 1}-{column - 1}") }
 
+pub fn enter(tab: BrowserTab, field: Str, text: Str) {
+  tab.type(field, text)
+  tab.press("enter")
+}
+
 // Presses on one cell and moves to another, without letting go.
 pub fn begin_stroke(tab: BrowserTab, from: Str, to: Str) {
   tab.hover(from)

@@ -4,9 +4,10 @@ import ./grid { Grid }
 
 pub const max_layouts = 6
 pub const max_breakpoint = 3840
+pub const max_spacing = 400
 
 pub type Breakpoint = Int where 0 <= it <= max_breakpoint
-pub type Spacing = Int where 0 <= it <= 400, "Use from 0 to 400 pixels."
+pub type Spacing = Int where 0 <= it <= max_spacing
 
 // The gap is between tracks, and the margin is around the whole grid.
 pub data Layout { name: Text, grid: Grid, gap: Spacing = 16, margin: Spacing = 16 }

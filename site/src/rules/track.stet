@@ -1,8 +1,11 @@
 // A track is one row or one column of a grid.
 import json { Json }
 
-pub type Pixels = Int where 1 <= it <= 4000, "Use from 1 to 4000 pixels."
-pub type Shares = Int where 1 <= it <= 24, "Use from 1 to 24 shares."
+pub const max_pixels = 4000
+pub const max_shares = 24
+
+pub type Pixels = Int where 1 <= it <= max_pixels
+pub type Shares = Int where 1 <= it <= max_shares
 
 // A track has a fixed size, or takes some shares of the space that the fixed ones leave.
 pub type Track = fixed(Pixels) | share(Shares)

@@ -17,6 +17,9 @@ live store = storage.slot(
 
 var history = undo.History<Step>.new()
 
+// The setting that the latest step adjusted, if that's what it did.
+var last_adjusted: Text? = none
+
 // What a drag has made of the design so far. It's shown, but isn't saved until the drag ends.
 var draft: Design? = none
 
@@ -44,6 +47,13 @@ pub fn change_layout(make_change: fn(edit Layout)) {
   change(it => it.change_layout(@index, make_change))
 }
 
+// Changes in a row to one setting make one step, so that Undo doesn't go back a digit at a time.
+pub fn adjust_layout(setting: Text, make_change: fn(edit Layout)) {
+  var next = copy @saved
+  next.change_layout(@index, make_change)
+  save(next, adjusted: setting)
+}
+
 pub fn begin_drag() { @draft = @saved }
 
 // This does nothing if the drag has been called off.
@@ -55,10 +65,11 @@ pub fn end_drag() { save(@draft.take() else return) }
 
 pub fn cancel_drag() { @draft = none }
 
-fn save(next: Design) {
+fn save(next: Design, adjusted: Text? = none) {
   cancel_drag()
   if next == @saved { return }
-  @history.record(this_step())
+  if adjusted is none or adjusted != @last_adjusted { @history.record(this_step()) }
+  @last_adjusted = adjusted
   @store.set(next)
 }
 
@@ -84,9 +95,11 @@ fn restore(step: Step) {
 fn forget_history() {
   cancel_drag()
   @history.clear()
+  @last_adjusted = none
 }
 
 pub fn look_at(screen: Size) {
   cancel_drag()
   @width = screen
+  @last_adjusted = none
 }

@@ -1,6 +1,7 @@
 .canvas {
   --brush: var(--strong);
   position: relative;
+  grid-area: canvas;
   touch-action: none;
   user-select: none;
 }

@@ -1,1 +1,12 @@
-.board { display: grid; height: 22rem; }
+.board {
+  display: grid;
+  flex: 1;
+  grid-template:
+    ".    columns ." 1.75rem
+    "rows canvas  add-column" minmax(max(17rem, var(--rows) * 2.4rem), 1fr)
+    ".    add-row ." 1.6rem
+    / 1.75rem minmax(calc(var(--columns) * 2.4rem), 1fr) 1.6rem;
+  overflow-x: auto;
+}
+
+footer { display: flex; flex-wrap: wrap; align-items: center; gap: 0.4rem 0.9rem; }

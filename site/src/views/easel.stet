@@ -1,8 +1,11 @@
 // The panel in which one layout is painted.
 import icons { Icon }
+import ../rules/layouts { max_spacing }
 import ../state/editor
 import ../state/painter { Tool }
 import ./canvas { Canvas }
+import ./number_field { NumberField }
+import ./tracks { TrackSizes }
 
 pub view Easel() {
   <section class="panel easel" aria-label="Painter">
@@ -10,8 +13,36 @@ pub view Easel() {
       <h2>{editor.layout.name}</h2>
       <Tools/>
     </header>
-    <div class="board"><Canvas/></div>
+    <div
+      class="board"
+      style.--rows={editor.grid.rows.size}
+      style.--columns={editor.grid.columns.size}
+    >
+      <TrackSizes axis={:column} edges={canvas.column_edges}/>
+      <TrackSizes axis={:row} edges={canvas.row_edges}/>
+      <Canvas/>
+    </div>
+    <LayoutSettings key={editor.index}/>
   </section>
+}
+
+view LayoutSettings() {
+  <footer>
+    <NumberField
+      label="Gap"
+      number={editor.layout.gap}
+      least={0}
+      most={max_spacing}
+      on.set={editor.change_layout(it => it.gap = value)}
+    />
+    <NumberField
+      label="Margin"
+      number={editor.layout.margin}
+      least={0}
+      most={max_spacing}
+      on.set={editor.change_layout(it => it.margin = value)}
+    />
+  </footer>
 }
 
 view Tools() {

@@ -1,18 +1,34 @@
 // A field for a whole number, which only ever passes on one from `least` to `most`.
 import widgets/toasts
 
+// With `is_instant` it does so at each key. A field in a popover needs that, since a press
+// elsewhere removes it before the browser has reported its change.
 pub view NumberField(
   label: Str,
   number: Int,
   least: Int,
   most: Int,
   unit: Str = "px",
+  is_instant: Bool = false,
   on.set: Int,
 ) {
+  var unfinished: Text? = none
+
+  fn number_in(typed: Str) -> Int? {
+    entered = try typed.trim().to_int()
+    if least <= entered <= most { entered } else { none }
+  }
+
+  fn note(typed: Str) {
+    @unfinished = typed
+    if is_instant and number_in(typed) is some(entered) { on.set(entered) }
+  }
+
   fn enter(typed: Str) {
-    match typed.trim().to_int() {
-      some(entered) if least <= entered <= most => on.set(entered)
-      else => toasts.show("“{label}” takes a whole number from {least} to {most}.", kind: :warning)
+    @unfinished = none
+    match number_in(typed) {
+      some(entered) => on.set(entered)
+      none => toasts.show("“{label}” takes a whole number from {least} to {most}.", kind: :warning)
     }
   }
 
@@ -24,7 +40,9 @@ pub view NumberField(
         aria-label={label}
         min={least}
         max={most}
-        value={"{number}".trim()}
+        value={@unfinished else "{number}"}
+        on.input={note(value)}
+        on.blur={@unfinished = none}
         on.change={enter(value)}
       />
       <span class="muted">{unit}</span>

@@ -5,6 +5,7 @@
   display: flex;
   flex: 1;
   align-items: center;
+  justify-content: start;
   gap: 0.5rem;
   width: 100%;
   min-width: 0;
@@ -22,5 +23,5 @@
 .new-region input { flex: 1; min-width: 0; }
 
 .settings { display: grid; gap: 0.4rem; padding: 0.6rem; border-radius: 10px; background: var(--wash); }
-.settings :global(.field) { display: grid; grid-template-columns: 4.4rem minmax(0, 1fr); }
-.settings :global(.field .input) { width: auto; }
+.settings :global(.field) { justify-content: space-between; }
+.settings :global(.field > :is(input, select, .input)) { flex: none; width: 7.2rem; }

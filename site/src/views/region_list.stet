@@ -121,11 +121,7 @@ view Settings(region: Region) {
       most={max_least_width}
       on.set={editor.change(it => it.regions.set_least_width(region.id, value))}
     />
-    <button
-      class="ghost small"
-      // The next region takes this one's place, and a double click would remove that too.
-      on.click={if event.click_count < 2 { editor.change(it => it.remove_region(region.id)) }}
-    >
+    <button class="ghost small" on.click={editor.change(it => it.remove_region(region.id))}>
       <Icon name={icons.trash_2}/>"Remove region"
     </button>
   </div>

@@ -1,0 +1,112 @@
+// The sizes along the top and the side of the canvas, each of which opens to be changed.
+import icons { Icon }
+import widgets/menus { Popover }
+import ../rules/grid { Axis, max_tracks }
+import ../rules/track { Track, max_pixels, max_shares }
+import ../state/editor
+import ./number_field { NumberField }
+
+table title_of(axis: Axis) -> Str {
+  :row    => "Row"
+  :column => "Column"
+}
+
+table first_fixed_size(axis: Axis) -> Track {
+  :row    => :fixed(80)
+  :column => :fixed(200)
+}
+
+fn is_full(axis: Axis) -> Bool { editor.grid.tracks(axis).size == max_tracks }
+
+pub view TrackSizes(axis: Axis, edges: List<F64>) {
+  <div class="tracks along-{axis.name}">
+    for index, track in editor.grid.tracks(axis) key index {
+      title = "{title_of(axis)} {index + 1}"
+      <div class="slot" style.flex-grow={edges[index + 1] - edges[index]}>
+        <Popover
+          class="track plain"
+          class.fixed={track is :fixed(_)}
+          aria-label="{title}: {track.label()}"
+          popup_label={title}
+        >
+          view label() { <span>{track.label()}</span> }
+          <TrackEditor title={title} axis={axis} index={index} track={track}/>
+        </Popover>
+      </div>
+    }
+  </div>
+  <button
+    class="add-track plain add-{axis.name}"
+    aria-label="Add a {axis.name}"
+    data-tip="Add a {axis.name}"
+    disabled={is_full(axis)}
+    on.click={editor.change_layout(
+      it => it.grid.duplicate_track(axis, it.grid.tracks(axis).size - 1)
+    )}
+  >
+    <Icon name={icons.plus}/>
+  </button>
+}
+
+view TrackEditor(title: Str, axis: Axis, index: Size, track: Track) {
+  fn resize(to: Track) {
+    editor.adjust_layout(title, it => it.grid.resize_track(axis, index, to))
+  }
+
+  fn duplicate() {
+    menus.close_popover()
+    editor.change_layout(it => it.grid.duplicate_track(axis, index))
+  }
+
+  fn remove() {
+    menus.close_popover()
+    editor.change_layout(it => it.grid.remove_track(axis, index))
+  }
+
+  <div class="track-editor">
+    <b>{title}</b>
+    <div class="segmented" role="group" aria-label="Sizing">
+      <button
+        class="small"
+        aria-pressed={track is :fixed(_)}
+        on.click={if track is :share(_) { resize(first_fixed_size(axis)) }}
+      >
+        "Fixed size"
+      </button>
+      <button
+        class="small"
+        aria-pressed={track is :share(_)}
+        on.click={if track is :fixed(_) { resize(:share(1)) }}
+      >
+        "Share the leftover"
+      </button>
+    </div>
+    match track {
+      :fixed(pixels) => <NumberField
+        label="Size"
+        number={pixels}
+        least={1}
+        most={max_pixels}
+        is_instant={true}
+        on.set={resize(:fixed(value))}
+      />
+      :share(shares) => <NumberField
+        label="Shares"
+        unit="fr"
+        number={shares}
+        least={1}
+        most={max_shares}
+        is_instant={true}
+        on.set={resize(:share(value))}
+      />
+    }
+    <div class="row">
+      <button class="small" disabled={is_full(axis)} on.click={duplicate()}>
+        <Icon name={icons.copy_plus}/>"Duplicate"
+      </button>
+      <button class="small" disabled={editor.grid.tracks(axis).size == 1} on.click={remove()}>
+        <Icon name={icons.trash_2}/>"Remove"
+      </button>
+    </div>
+  </div>
+}

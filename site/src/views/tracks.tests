@@ -1,0 +1,58 @@
+import test_tabs { css, open_tab }
+import ../steps { enter, picture }
+
+with test_tabs
+
+test "a track can be fixed, or share the leftover space" {
+  tab = open_tab("/")
+  tab.click("Column 1: 220px")
+  tab.click("Fixed size")
+  expect tab.value("Size") == "220"
+  tab.click("Share the leftover")
+  enter(tab, "Shares", "3")
+  tab.press("escape")
+  tab.click("Row 2: 1fr")
+  tab.click("Fixed size")
+  enter(tab, "Size", "150")
+  expect tab.texts(css(".along-column .track")) == ["3fr", "1fr", "1fr", "280px"]
+  expect tab.texts(css(".along-row .track")) == ["96px", "150px", "1fr", "88px"]
+
+  tab.click("Undo")
+  expect tab.texts(css(".track")) == ["3fr", "1fr", "1fr", "280px", "96px", "1fr", "1fr", "88px"]
+}
+
+test "a size is kept if its panel is closed by a click elsewhere" {
+  tab = open_tab("/")
+  tab.click("Column 1: 220px")
+  tab.type("Size", "300")
+  tab.click(css("h1"))
+  expect tab.texts(css(".along-column .track"))[0] == "300px"
+
+  tab.tap("Column 1: 300px")
+  tab.type("Size", "150")
+  tab.tap(css("h1"))
+  expect tab.texts(css(".along-column .track"))[0] == "150px"
+}
+
+test "regions stretch over a new track, and shrink with a removed one" {
+  tab = open_tab("/")
+  tab.click("Add a row")
+  tab.click("Column 1: 220px")
+  tab.click("Duplicate")
+  tab.click("Column 5: 280px")
+  tab.click("Remove")
+  expect picture(tab) == "hhhh/mmaa/mmaa/mmff/mmff"
+}
+
+test "a grid has from one to twelve tracks each way" {
+  tab = open_tab("/")
+  for _ in 4..12 { tab.click("Add a column") }
+  expect tab.is_disabled("Add a column")
+  for size in ["96px", "1fr", "1fr"] {
+    tab.click("Row 1: {size}")
+    tab.click("Remove")
+  }
+
+  tab.click("Row 1: 88px")
+  expect tab.is_disabled("Remove")
+}
