@@ -14,6 +14,8 @@ html, body { background: var(--desk); }
 
 .workspace { display: grid; grid-template-columns: 15rem 1fr; gap: 0.75rem; }
 
+.widths { grid-column: 1 / -1; }
+
 .panel {
   display: flex;
   flex-direction: column;

@@ -3,12 +3,13 @@ import widgets/tooltips
 import ./state/commands
 import ./views/easel { Easel }
 import ./views/region_list { RegionList }
+import ./views/ruler { Ruler }
 import ./views/top_bar { TopBar }
 
 view Page() {
   <div class="app" on.keydown={commands.press(event)}>
     <TopBar/>
-    <main class="workspace"><RegionList/><Easel/></main>
+    <main class="workspace"><Ruler/><RegionList/><Easel/></main>
     <toasts.ToastList/>
     <tooltips.Tooltips/>
   </div>

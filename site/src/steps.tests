@@ -11,6 +11,8 @@ pub fn enter(tab: BrowserTab, field: Str, text: Str) {
   tab.press("enter")
 }
 
+pub fn pick_layout(tab: BrowserTab, name: Str) { tab.click(css(".band", showing: name)) }
+
 // Presses on one cell and moves to another, without letting go.
 pub fn begin_stroke(tab: BrowserTab, from: Str, to: Str) {
   tab.hover(from)

@@ -24,6 +24,8 @@ pub fn Widths.label(self) -> Text {
   if until == @from + 1 { "{@from} px" } else { "{@from}–{until - 1} px" }
 }
 
+pub fn Widths.middle(self) -> Int { (@from + (@until else @from)) / 2 }
+
 pub fn Widths.nearest(self, width: Int) -> Int {
   max(@from, if @until is some(until) { min(width, until - 1) } else { width })
 }
@@ -76,6 +78,12 @@ pub fn Layouts.move_start(edit self, index: Size, wanted: Int) {
 
 pub fn Layouts.can_split(self, width: Int) -> Bool {
   @all.size < max_layouts and 0 < width <= max_breakpoint and not @starts.has(width)
+}
+
+pub fn Layouts.unused_name(self) -> Text {
+  var number = @all.size + 1
+  while @all.any(layout => layout.name == "Layout {number}") { number += 1 }
+  "Layout {number}"
 }
 
 // Starts a new layout at this width, as a copy of the one that had it.

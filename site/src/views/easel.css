@@ -10,3 +10,16 @@
 }
 
 footer { display: flex; flex-wrap: wrap; align-items: center; gap: 0.4rem 0.9rem; }
+footer > button { margin-inline-start: auto; }
+
+.layout-name {
+  flex: 1 1 5rem;
+  width: 5rem;
+  padding-inline: 0.3rem;
+  border-color: transparent;
+  background: none;
+  box-shadow: none;
+  font-size: 1.05rem;
+  font-weight: 650;
+}
+.layout-name:is(:hover, :focus) { border-color: var(--input); }

@@ -1,8 +1,9 @@
 // The panel in which one layout is painted.
 import icons { Icon }
-import ../rules/layouts { max_spacing }
+import ../rules/layouts { max_breakpoint, max_spacing }
 import ../state/editor
 import ../state/painter { Tool }
+import ../state/screens
 import ./canvas { Canvas }
 import ./number_field { NumberField }
 import ./tracks { TrackSizes }
@@ -10,7 +11,15 @@ import ./tracks { TrackSizes }
 pub view Easel() {
   <section class="panel easel" aria-label="Painter">
     <header>
-      <h2>{editor.layout.name}</h2>
+      <input
+        class="layout-name"
+        key={editor.index}
+        aria-label="Layout name"
+        autocomplete="off"
+        maxlength="24"
+        value={editor.layout.name}
+        on.change={screens.rename_layout(value)}
+      />
       <Tools/>
     </header>
     <div
@@ -28,6 +37,15 @@ pub view Easel() {
 
 view LayoutSettings() {
   <footer>
+    if editor.index > 0 {
+      <NumberField
+        label="From"
+        number={editor.layouts.starts[editor.index]}
+        least={1}
+        most={max_breakpoint}
+        on.set={screens.start_layout_at(value)}
+      />
+    }
     <NumberField
       label="Gap"
       number={editor.layout.gap}
@@ -42,6 +60,15 @@ view LayoutSettings() {
       most={max_spacing}
       on.set={editor.change_layout(it => it.margin = value)}
     />
+    <button
+      class="ghost icon small"
+      aria-label="Remove this layout"
+      data-tip="Remove this layout"
+      disabled={editor.layouts.all.size == 1}
+      on.click={screens.remove_layout()}
+    >
+      <Icon name={icons.trash_2}/>
+    </button>
   </footer>
 }
 

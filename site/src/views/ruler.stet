@@ -1,0 +1,103 @@
+// All the screen widths along one line, with the stretch that belongs to each layout.
+import icons { Icon }
+import page
+import extra/panes/divider { Divider }
+import ../rules/layouts { max_breakpoint, max_layouts }
+import ../state/editor
+import ../state/screens
+import ./number_field { NumberField }
+import ./thumbnail { Thumbnail }
+
+fn percent_at(width: Int) -> F64 {
+  100.0 * F64(min(width, screens.extent)) / F64(screens.extent)
+}
+
+pub view Ruler() {
+  <section class="panel widths" aria-label="Screen widths">
+    <div class="controls">
+      <NumberField
+        label="Screen width"
+        number={editor.width}
+        least={0}
+        most={screens.max_width}
+        on.set={editor.look_at(value)}
+      />
+      if editor.layouts.all.size == max_layouts {
+        <p class="hint">"A design can have {max_layouts} layouts."</p>
+      } else {
+        <button
+          class="small"
+          disabled={not editor.layouts.can_split(editor.width)}
+          on.click={screens.split_here()}
+        >
+          <Icon name={icons.scissors}/>"New layout from here"
+        </button>
+      }
+    </div>
+    <div id="ruler">
+      <div class="bands">
+        for index in 0..editor.layouts.all.size {
+          if index > 0 { <Breakpoint index={index}/> }
+          <Band index={index}/>
+        }
+        <span class="needle" style.left="{percent_at(editor.width)}%"></span>
+      </div>
+      <input
+        type="range"
+        aria-label="Slide through the widths"
+        min="0"
+        max={screens.extent}
+        value={editor.width}
+        on.input={editor.look_at(value)}
+      />
+    </div>
+  </section>
+}
+
+view Band(index: Size) {
+  layout = editor.layouts.all[index]
+  widths = editor.layouts.widths(index)
+
+  <button
+    class="band plain"
+    aria-pressed={index == editor.index}
+    style.left="{percent_at(widths.from)}%"
+    style.width="{percent_at(widths.until else screens.extent) - percent_at(widths.from)}%"
+    on.click={screens.show_layout(index)}
+  >
+    <span class="face">
+      <Thumbnail grid={layout.grid}/>
+      <span class="words"><b>{layout.name}</b><small>{widths.label()}</small></span>
+    </span>
+  </button>
+}
+
+view Breakpoint(index: Size) {
+  live start = editor.layouts.starts[index]
+  var grabbed_at = 0
+
+  fn grab() {
+    editor.begin_drag()
+    @grabbed_at = @start
+  }
+
+  fn move(distance: Int) {
+    ruler = page.rect("#ruler") else return
+    moved = F64(distance * screens.extent) / ruler.width
+    wanted = @grabbed_at + moved.round().to_int_clamped(-max_breakpoint, max_breakpoint)
+    editor.drag(it => it.layouts.move_start(index, wanted))
+  }
+
+  <Divider
+    class="breakpoint"
+    style.left="{percent_at(@start)}%"
+    label="Start of {editor.layouts.all[index].name}"
+    size={@start}
+    least={1}
+    most={max_breakpoint}
+    step={4}
+    on.grab={grab()}
+    on.move={move(value)}
+    on.release={editor.end_drag()}
+  />
+}

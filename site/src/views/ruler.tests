@@ -1,0 +1,81 @@
+import test_tabs { BrowserTab, css, open_tab }
+import ../steps { cell, enter, first_picture, pick_layout, picture }
+
+with test_tabs
+
+const first_bands = "Phone 0–599 px, Tablet 600–1023 px, Desktop 1024 px and up"
+
+fn bands(tab: BrowserTab) -> Text { tab.texts(css(".band .words")).join(", ") }
+
+fn drag_tablet_start(tab: BrowserTab, to: F64) {
+  tab.hover(css("[aria-label='Start of Tablet']"))
+  tab.pointer_down()
+  tab.point_at(css("#ruler"), tab.bounding_box(css("#ruler")).width * to / 1920.0, 20.0)
+}
+
+test "the screen width decides which layout is painted" {
+  tab = open_tab("/")
+  expect bands(tab) == first_bands
+  enter(tab, "Screen width", "599")
+  expect picture(tab) == "hh/aa/mm/ff"
+  tab.type("Slide through the widths", "600")
+  expect picture(tab) == "hhh/mmm/aas/fff"
+  pick_layout(tab, "Phone")
+  expect tab.value("Screen width") == "390" and tab.value("Layout name") == "Phone"
+}
+
+test "a dragged breakpoint stops at its neighbor, and Escape puts it back" {
+  tab = open_tab("/")
+  drag_tablet_start(tab, 300.0)
+  expect bands(tab) != first_bands
+  tab.press("escape")
+  tab.pointer_up()
+  expect bands(tab) == first_bands and tab.is_disabled("Undo")
+
+  drag_tablet_start(tab, 1500.0)
+  tab.pointer_up()
+  expect bands(tab) == "Phone 0–1022 px, Tablet 1023 px, Desktop 1024 px and up"
+  tab.click("Undo")
+  expect bands(tab) == first_bands
+}
+
+test "a layout stays in view when its start is typed" {
+  tab = open_tab("/")
+  enter(tab, "From", "2400")
+  expect bands(tab) == "Phone 0–599 px, Tablet 600–2399 px, Desktop 2400 px and up"
+  expect tab.value("Screen width") == "2400"
+}
+
+test "a new layout starts as a copy, and is painted by itself" {
+  tab = open_tab("/")
+  tab.click("New layout from here")
+  expect tab.is_disabled("New layout from here") and tab.value("Layout name") == "Layout 4"
+  enter(tab, "Layout name", "Wide")
+  enter(tab, "Layout name", " ")
+  expect bands(tab).ends_with("Desktop 1024–1279 px, Wide 1280 px and up")
+  tab.press_in(cell(2, 1), "enter")
+  expect picture(tab) == "hhhh/haas/maas/mfff"
+  pick_layout(tab, "Desktop")
+  expect picture(tab) == first_picture
+
+  // Undo goes to the layout that it changes.
+  tab.click("Undo")
+  expect tab.value("Layout name") == "Wide" and picture(tab) == first_picture
+}
+
+test "a half-typed number goes to the layout that it was typed for" {
+  tab = open_tab("/")
+  tab.type("Gap", "40")
+  pick_layout(tab, "Phone")
+  expect tab.value("Gap") == "16"
+  pick_layout(tab, "Desktop")
+  expect tab.value("Gap") == "40"
+}
+
+test "the last layout has every width, and can't be removed" {
+  tab = open_tab("/")
+  tab.press_in("Remove this layout", "enter")
+  pick_layout(tab, "Phone")
+  tab.press_in("Remove this layout", "enter")
+  expect bands(tab) == "Tablet every width" and tab.is_disabled("Remove this layout")
+}
