@@ -14,6 +14,7 @@ html, body { background: var(--desk); }
 
 .workspace { display: grid; grid-template-columns: 15rem 1fr; gap: 0.75rem; }
 
+.work { display: flex; flex-direction: column; gap: 0.75rem; min-width: 0; }
 .widths { grid-column: 1 / -1; }
 
 .panel {

@@ -1,6 +1,7 @@
 import widgets/toasts
 import widgets/tooltips
 import ./state/commands
+import ./views/checks { Checks }
 import ./views/easel { Easel }
 import ./views/region_list { RegionList }
 import ./views/ruler { Ruler }
@@ -9,7 +10,7 @@ import ./views/top_bar { TopBar }
 view Page() {
   <div class="app" on.keydown={commands.press(event)}>
     <TopBar/>
-    <main class="workspace"><Ruler/><RegionList/><Easel/></main>
+    <main class="workspace"><Ruler/><RegionList/><div class="work"><Easel/><Checks/></div></main>
     <toasts.ToastList/>
     <tooltips.Tooltips/>
   </div>

@@ -1,13 +1,11 @@
 // A design is the whole document: what gets saved, and what Undo brings back.
 import json { Json }
 import ./grid { RegionId }
-import ./layouts { Layout, Layouts }
+import ./layouts { Breakpoint, Layout, Layouts }
 import ./regions { Regions }
 
-pub type Narrowest = Int where 200 <= it <= 1200, "Use from 200 to 1200 pixels."
-
 // Every region is too narrow on a small enough screen, so widths are checked from `narrowest` up.
-pub data Design { regions: Regions, layouts: Layouts, narrowest: Narrowest = 320 }
+pub data Design { regions: Regions, layouts: Layouts, narrowest: Breakpoint = 320 }
 pub Design is Json
 
 pub fn Design.change_layout(edit self, index: Size, make_change: fn(edit Layout)) {

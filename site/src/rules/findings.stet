@@ -1,27 +1,31 @@
-// Runs every check on one layout, and lists what they find.
+// Runs every check on the layouts, and lists what they find.
 import ./design { Design }
 import ./layouts { Widths }
 import ./order { Jump }
 import ./regions { Region }
-import ./shape { Rect, is_left_out, shape_of }
+import ./shape { is_left_out, shape_of }
 import ./sizing
 
 // `smallest` is the region's width on the first of the screens.
 pub data Squeeze { region: Region, screens: Widths, smallest: Int }
 
 pub type Finding =
-  | misshapen(Region, around: Rect)
+  | misshapen(Region)
   | overflow(Widths)
   | narrow(Squeeze)
   | jump(Jump)
   | hidden(Region)
 
-// Only an error holds back the style rules.
-pub type Severity = error | warning | note
+// Only an error holds back the style rules. The tone is the class that colors it.
+pub table Severity | tone: Literal {
+  error            | "danger"
+  warning          | "warning"
+  note             | "muted"
+}
 
 pub fn Finding.severity(self) -> Severity {
   match self {
-    :misshapen(_, _) => :error
+    :misshapen(_) => :error
     :overflow(_) | :narrow(_) | :jump(_) => :warning
     :hidden(_) => :note
   }
@@ -32,8 +36,21 @@ pub fn Finding.screens(self) -> Widths? {
   match self {
     :overflow(screens) => screens
     :narrow(squeeze) => squeeze.screens
-    :misshapen(_, _) | :jump(_) | :hidden(_) => none
+    :misshapen(_) | :jump(_) | :hidden(_) => none
   }
+}
+
+// A finding, and the index of the layout that it's in.
+pub data Entry { index: Size, finding: Finding }
+
+// The findings of all the layouts, with the most serious first.
+pub fn report(design: Design) -> List<Entry> {
+  var entries = List<Entry>()
+  for index in 0..design.layouts.all.size {
+    entries += findings_in(design, index).map(finding => Entry { index, finding })
+  }
+
+  entries.sorted_by(entry => Int(entry.finding.severity()))
 }
 
 // The most serious come first.
@@ -57,7 +74,7 @@ fn check_region(design: Design, index: Size, region: Region) -> Finding? {
   layout = design.layouts.all[index]
   match shape_of(layout.grid, region.id) {
     :left_out => :hidden(region)
-    :misshapen(around) => :misshapen(region, around)
+    :misshapen => :misshapen(region)
     :solid(rect) => {
       size = sizing.sizing_of(layout, rect)
       screens = try size.too_narrow(region.least_width, try checked_screens(design, index))

@@ -2,7 +2,7 @@ import ./examples { Example }
 
 fn summary(design: Design, index: Size) -> List<Text> {
   findings_in(design, index).map(finding => match finding {
-    :misshapen(region, _) => "{region.name} misshapen"
+    :misshapen(region) => "{region.name} misshapen"
     :overflow(screens) => "overflow at {screens.label()}"
     :narrow(it) => "{it.region.name} is {it.smallest} at {it.screens.label()}"
     :jump(jump) => "{jump.from.name} to {jump.to.name}"

@@ -32,7 +32,7 @@ pub proof fn changed_cells_are_those_that_differ(grid: Grid, id: RegionId, rect:
 fn spares(before: Grid, after: Grid, id: RegionId) -> Bool {
   match shape_of(after, id) {
     :solid(_) => true
-    :misshapen(_) => shape_of(before, id) is :misshapen(_)
+    :misshapen => shape_of(before, id) is :misshapen
     :left_out => shape_of(before, id) is :left_out
   }
 }
@@ -66,6 +66,30 @@ pub fn smallest_repair(grid: Grid, id: RegionId) -> Rect? {
   largest_first = all_rects(grid).sorted_by(rect => -rect.area())
   cheapest_first = largest_first.sorted_by(rect => cost(grid, id, rect, cells))
   cheapest_first.first_where(rect => is_harmless(grid, id, rect))
+}
+
+// A repair as it's offered: the cells that the region gains and loses, and the grid afterward.
+pub data Repair { rect: Rect, added: List<Cell>, erased: List<Cell>, after: Grid }
+
+pub fn repair_for(grid: Grid, id: RegionId) -> Repair? {
+  rect = try smallest_repair(grid, id)
+  changed = grid.cells().filter(cell => is_changed(grid, id, rect, cell))
+  Repair {
+    rect,
+    added: changed.filter(cell => rect.has(cell)),
+    erased: changed.filter(cell => not rect.has(cell)),
+    after: reshaped(grid, id, rect),
+  }
+}
+
+pub fn Repair.summary(self) -> Text {
+  var parts = List<Text>()
+  if not @added.is_empty() { parts.push("adds {@added.size.with_noun("cell", "cells")}") }
+  if not @erased.is_empty() {
+    parts.push("erases {@erased.size.with_noun("cell", "cells")}")
+  }
+
+  parts.join(" and ")
 }
 
 fn cost(grid: Grid, id: RegionId, rect: Rect, cells: [Cell]) -> Int {

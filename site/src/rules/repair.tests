@@ -29,7 +29,7 @@ test "one repair for each misshapen region mends any grid" (paint: [Ink?; 12]) {
   before = grid_of("..../..../....").repainted(cell => paint[cell.row * 4 + cell.column])
   var grid = copy before
   for id in 0..=3 {
-    if shape_of(grid, id) is :misshapen(_) { grid = repaired(grid, id) }
+    if shape_of(grid, id) is :misshapen { grid = repaired(grid, id) }
   }
 
   for id in before.regions() { expect shape_of(grid, id) is :solid(_) }

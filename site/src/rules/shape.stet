@@ -43,8 +43,7 @@ pub spec fn is_left_out(grid: Grid, id: RegionId) -> Bool {
   every cell: Cell { grid.owner(cell) != id }
 }
 
-// A misshapen region comes with the smallest rectangle that encloses it.
-pub type Shape = left_out | solid(Rect) | misshapen(Rect)
+pub type Shape = left_out | solid(Rect) | misshapen
 
 pub fn shape_of(grid: Grid, id: RegionId) -> Shape {
   claim (result is :left_out) == is_left_out(grid, id)
@@ -53,7 +52,7 @@ pub fn shape_of(grid: Grid, id: RegionId) -> Shape {
   cells = grid.cells()
   around = enclose(cells.filter(cell => grid.owner(cell) == id)) else return :left_out
   has_hole = cells.any(cell => around.has(cell) and grid.owner(cell) != id)
-  if has_hole { :misshapen(around) } else { :solid(around) }
+  if has_hole { :misshapen } else { :solid(around) }
 }
 
 // A true rectangle is never called misshapen.

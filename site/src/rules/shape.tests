@@ -9,5 +9,5 @@ test "a block and a single cell are solid" {
 
 test "an L, a ring, two islands and a diagonal are misshapen" {
   picture = each("a../a../aaa", "aaa/aba/aaa", "aaa/.../aaa", "..a/.a./a..")
-  expect shape_of(grid_of(picture), 0) == :misshapen(Rect { top: 0, left: 0, bottom: 2, right: 2 })
+  expect shape_of(grid_of(picture), 0) is :misshapen
 }

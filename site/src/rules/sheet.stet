@@ -16,7 +16,7 @@ pub fn sheet_for(design: Design) -> Sheet? {
 
   // There are rules when no region is misshapen in any layout, and only then.
   claim (result is none) == any layout in layouts {
-    any region in design.regions.all { shape_of(layout.grid, region.id) is :misshapen(_) }
+    any region in design.regions.all { shape_of(layout.grid, region.id) is :misshapen }
   }
 
   claim if result is some(sheet) {
@@ -52,7 +52,7 @@ pub fn sheet_for(design: Design) -> Sheet? {
 }
 
 fn has_misshapen(grid: Grid, regions: [Region]) -> Bool {
-  regions.any(region => shape_of(grid, region.id) is :misshapen(_))
+  regions.any(region => shape_of(grid, region.id) is :misshapen)
 }
 
 fn block_for(design: Design, index: Size) -> Block {

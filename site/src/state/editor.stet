@@ -33,6 +33,7 @@ pub live layouts = @shown.layouts
 pub live index = @layouts.index_at(@width)
 pub live layout = @layouts.all[@index]
 pub live grid = @layout.grid
+pub live is_dragging = @draft is not none
 pub live can_undo = @history.can_undo()
 pub live can_redo = @history.can_redo()
 
@@ -74,7 +75,7 @@ fn save(next: Design, adjusted: Text? = none) {
 }
 
 pub fn step_back() {
-  if @draft is not none { return cancel_drag() }
+  if @is_dragging { return cancel_drag() }
   var step = this_step()
   if @history.undo(edit step) { restore(step) }
 }

@@ -5,6 +5,7 @@ import ../state/editor
 import ../state/painter
 import ./colors { hue_of }
 import ./labels { RegionLabels }
+import ./repair_outline { RepairOutline }
 
 const typical_height = 800
 
@@ -58,6 +59,7 @@ pub view Canvas() {
   >
     for cell in editor.grid.cells() key (cell.row, cell.column) { <CellButton cell={cell}/> }
     <RegionLabels/>
+    <RepairOutline/>
   </div>
 }
 

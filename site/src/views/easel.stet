@@ -9,7 +9,7 @@ import ./number_field { NumberField }
 import ./tracks { TrackSizes }
 
 pub view Easel() {
-  <section class="panel easel" aria-label="Painter">
+  <section class="panel" id="easel" aria-label="Painter">
     <header>
       <input
         class="layout-name"

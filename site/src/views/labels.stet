@@ -43,7 +43,7 @@ pub view RegionLabels() {
       position = editor.regions.position(stop.region.id) else continue
       <span
         class="label tinted"
-        class.misshapen={shape_of(editor.grid, stop.region.id) is :misshapen(_)}
+        class.misshapen={shape_of(editor.grid, stop.region.id) is :misshapen}
         style.--hue={hue_of(stop.region.id)}
         style.left="{@points[at].x}%"
         style.top="{@points[at].y}%"

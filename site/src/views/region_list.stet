@@ -48,7 +48,7 @@ view Swatch(region: Region) {
     <span class="name">{region.name}</span>
     match shape_of(editor.grid, region.id) {
       :left_out => <small>"hidden"</small>
-      :misshapen(_) => <small class="danger">"misshapen"</small>
+      :misshapen => <small class="danger">"misshapen"</small>
       :solid(_) => {}
     }
   </button>

@@ -45,3 +45,16 @@
 
 /* The slider overhangs by half of its thumb, so that the thumb's middle lines up with the bands. */
 input[type="range"] { width: calc(100% + 16px); max-width: none; height: 1.2rem; min-height: 0; margin: 0 -8px; }
+
+.tally { flex: none; }
+
+/* These stripes mark the widths at which something doesn't fit. */
+.tight {
+  position: absolute;
+  bottom: 0;
+  height: 8px;
+  min-width: 2px;
+  border-radius: 4px;
+  background: repeating-linear-gradient(-45deg, var(--warning-mark) 0 4px, var(--warning-soft) 4px 7px);
+  pointer-events: none;
+}

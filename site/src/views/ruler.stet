@@ -2,7 +2,8 @@
 import icons { Icon }
 import page
 import extra/panes/divider { Divider }
-import ../rules/layouts { max_breakpoint, max_layouts }
+import ../rules/findings { findings_in }
+import ../rules/layouts { Widths, max_breakpoint, max_layouts }
 import ../state/editor
 import ../state/screens
 import ./number_field { NumberField }
@@ -10,6 +11,10 @@ import ./thumbnail { Thumbnail }
 
 fn percent_at(width: Int) -> F64 {
   100.0 * F64(min(width, screens.extent)) / F64(screens.extent)
+}
+
+fn percent_of(widths: Widths) -> F64 {
+  percent_at(widths.until else screens.extent) - percent_at(widths.from)
 }
 
 pub view Ruler() {
@@ -57,19 +62,32 @@ pub view Ruler() {
 view Band(index: Size) {
   layout = editor.layouts.all[index]
   widths = editor.layouts.widths(index)
+  findings = findings_in(editor.shown, index)
 
   <button
     class="band plain"
     aria-pressed={index == editor.index}
     style.left="{percent_at(widths.from)}%"
-    style.width="{percent_at(widths.until else screens.extent) - percent_at(widths.from)}%"
+    style.width="{percent_of(widths)}%"
     on.click={screens.show_layout(index)}
   >
     <span class="face">
       <Thumbnail grid={layout.grid}/>
       <span class="words"><b>{layout.name}</b><small>{widths.label()}</small></span>
+      if findings.first() is some(worst) {
+        <span class="tally badge {worst.severity().tone}">
+          "{findings.size}"<span class="sr-only">" to review"</span>
+        </span>
+      }
     </span>
   </button>
+  for at, tight in findings.filter_map(finding => finding.screens()) key at {
+    <span
+      class="tight"
+      style.left="{percent_at(tight.from)}%"
+      style.width="{percent_of(tight)}%"
+    ></span>
+  }
 }
 
 view Breakpoint(index: Size) {

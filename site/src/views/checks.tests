@@ -1,0 +1,82 @@
+import test_tabs { BrowserTab, css, open_tab }
+import ../steps { cell, enter, pick_layout, picture, stroke }
+
+with test_tabs
+
+fn headlines(tab: BrowserTab) -> List<Text> { tab.texts(css(".finding b")) }
+
+test "the first design's findings are listed, and counted on the ruler" {
+  tab = open_tab("/")
+  expect tab.texts(css(".finding p")) == [
+    "article is seen before menu, but read after it. Tab and screen readers will jump back.",
+    "sidebar is too narrow at 600–723 px. It needs 220 px, and gets as little as 178 px.",
+    "sidebar is left out of Phone. The CSS hides it there.",
+  ]
+  expect tab.texts(css(".place")) == ["Phone", "Tablet", "Phone"]
+  expect tab.texts(css(".tally")) == ["2 to review", "1 to review"]
+}
+
+test "the stripes on the ruler cover the widths that are too narrow" {
+  tab = open_tab("/")
+  (ruler, stripes) = (tab.bounding_box(css("#ruler")), tab.bounding_box(css(".tight")))
+  expect ((stripes.x - ruler.x) * 1920.0 / ruler.width).round() == 600.0
+  expect (stripes.width * 1920.0 / ruler.width).round() == 124.0
+}
+
+test "a repair is outlined, and then does what it said" {
+  tab = open_tab("/")
+  tab.click(cell(3, 4))
+  tab.click("Eraser")
+  tab.click(cell(1, 2))
+  expect tab.texts(css(".is-error p"))
+    == ["header isn’t one solid rectangle. The smallest repair adds 1 cell and erases 1 cell."]
+  expect tab.bounding_box(css(".added")).overlaps(tab.bounding_box(cell(1, 2)))
+  expect tab.bounding_box(css(".erased")).overlaps(tab.bounding_box(cell(3, 4)))
+
+  pick_layout(tab, "Phone")
+  tab.click("Repair header")
+  expect picture(tab) == "hhhh/maas/maa./mfff"
+  expect tab.count(css(".is-error")) == 0 and tab.count(css(".outline")) == 0
+}
+
+test "following one layout's order puts the others out of order" {
+  tab = open_tab("/")
+  expect tab.count(css("line.backward")) == 0
+  tab.click("Read in Phone’s order")
+  expect tab.texts(css(".swatch .name")) == ["header", "article", "menu", "sidebar", "footer"]
+  expect tab.count(css(".finding"), showing: "menu is seen before article") == 2
+  expect tab.count(css("line.backward")) == 1
+}
+
+test "fixed columns that don't fit are reported, and can be looked at" {
+  tab = open_tab("/")
+  tab.click("Column 1: 220px")
+  enter(tab, "Size", "700")
+  tab.press("escape")
+
+  // That's 700 + 280 in columns and 5 * 24 in spacing. The article then has one gap of 24.
+  expect headlines(tab)[2] == "The grid doesn’t fit the screen at 1024–1099 px."
+  expect headlines(tab)[3] == "article is too narrow at 1024–1355 px."
+  tab.click(css(".finding:nth-child(4) .place"))
+  expect tab.value("Screen width") == "1024" and tab.value("Name") == "article"
+}
+
+test "a smaller narrowest screen finds more" {
+  tab = open_tab("/")
+  enter(tab, "Narrowest screen", "300")
+  expect headlines(tab)[0] == "article is too narrow at 300–311 px."
+}
+
+test "every finding can be cleared" {
+  tab = open_tab("/")
+  tab.click("Start Tablet at 724 px")
+  pick_layout(tab, "Phone")
+  tab.click("Add a row")
+  for row, name in ["menu", "article", "sidebar"] {
+    tab.click("Paint {name}")
+    stroke(tab, cell(row + 2, 1), cell(row + 2, 2))
+  }
+
+  expect tab.is_visible("Every region is solid, wide enough and in reading order.")
+  expect tab.count(css(".tight")) == 0
+}
