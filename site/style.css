@@ -12,10 +12,18 @@ html, body { background: var(--desk); }
 
 .app { max-width: 110rem; margin-inline: auto; padding: 0 1rem 1rem; }
 
-.workspace { display: grid; grid-template-columns: 15rem 1fr; gap: 0.75rem; }
+.workspace { display: grid; grid-template-columns: minmax(0, 1fr); gap: 0.75rem; }
 
-.work { display: flex; flex-direction: column; gap: 0.75rem; min-width: 0; }
-.widths { grid-column: 1 / -1; }
+@media (min-width: 46rem) {
+  .workspace { grid-template-columns: 15rem minmax(0, 1fr); }
+  .widths { grid-column: 1 / -1; }
+  .regions { grid-row: span 4; align-self: start; }
+}
+
+@media (min-width: 72rem) {
+  .workspace { grid-template: auto auto 1fr / 15rem minmax(0, 8fr) minmax(0, 7fr); }
+  .regions { grid-row: span 2; align-self: stretch; }
+}
 
 .panel {
   display: flex;

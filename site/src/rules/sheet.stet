@@ -44,15 +44,18 @@ pub fn sheet_for(design: Design) -> Sheet? {
   }
 
   regions = design.regions.all
-  if design.layouts.all.any(layout => has_misshapen(layout.grid, regions)) { return none }
+  if design.layouts.all.any(layout => not misshapen_in(layout.grid, regions).is_empty()) {
+    return none
+  }
+
   Sheet {
     regions,
     blocks: List.filled_by(design.layouts.all.size, index => block_for(design, index)),
   }
 }
 
-fn has_misshapen(grid: Grid, regions: [Region]) -> Bool {
-  regions.any(region => shape_of(grid, region.id) is :misshapen)
+pub fn misshapen_in(grid: Grid, regions: [Region]) -> List<Region> {
+  regions.filter(region => shape_of(grid, region.id) is :misshapen)
 }
 
 fn block_for(design: Design, index: Size) -> Block {

@@ -4,6 +4,7 @@ import extra/undo
 import ../rules/design { Design, read_design }
 import ../rules/examples { Example }
 import ../rules/layouts { Layout }
+import ../rules/sheet { sheet_for }
 
 // Undo brings back the width too, so that it shows the layout that it changes.
 data Step { design: Design, width: Size }
@@ -33,6 +34,7 @@ pub live layouts = @shown.layouts
 pub live index = @layouts.index_at(@width)
 pub live layout = @layouts.all[@index]
 pub live grid = @layout.grid
+pub live styles = sheet_for(@shown)
 pub live is_dragging = @draft is not none
 pub live can_undo = @history.can_undo()
 pub live can_redo = @history.can_redo()

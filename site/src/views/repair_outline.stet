@@ -1,11 +1,12 @@
 // Shows on the canvas what a repair would do, before it's made.
 import ../rules/repair { repair_for }
-import ../rules/shape { Rect, shape_of }
+import ../rules/shape { Rect }
+import ../rules/sheet { misshapen_in }
 import ../state/editor
 import ../state/painter
 import ./canvas
 
-live misshapen = editor.regions.all.filter(region => shape_of(editor.grid, region.id) is :misshapen)
+live misshapen = misshapen_in(editor.grid, editor.regions.all)
 
 // Several outlines would be hard to tell apart, so the region in hand comes first.
 live outlined = @misshapen.first_where(region => painter.region == region) else @misshapen.first()

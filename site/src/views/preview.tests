@@ -1,0 +1,64 @@
+import json
+import test_tabs { BrowserTab, css, open_tab }
+import ../rules/examples { Example }
+import ../steps { cell, enter }
+
+with test_tabs
+
+fn captions(tab: BrowserTab) -> Text { tab.texts(css(".caption")).join(", ") }
+
+test "each region is captioned with its width, and a left-out one is hidden" {
+  tab = open_tab("/")
+  expect captions(tab)
+    == "header 1232 px, menu 220 px, article 684 px, sidebar 280 px, footer 988 px"
+  enter(tab, "Screen width", "599")
+  expect captions(tab) == "header 567 px, menu 567 px, article 567 px, footer 567 px"
+  expect not tab.is_visible(css(".page-sidebar"))
+  expect tab.bounding_box(css(".page-menu")).y > tab.bounding_box(css(".page-article")).y
+}
+
+test "a region is flagged up to the last width that the checks name" {
+  tab = open_tab("/")
+  enter(tab, "Screen width", "723")
+  expect tab.texts(css(".too-narrow b")) == ["sidebar"]
+  enter(tab, "Screen width", "724")
+  expect tab.count(css(".too-narrow")) == 0
+}
+
+test "the browser gives each region the width that was worked out for it" {
+  set_time_limit(120s)
+  tab = open_tab("/")
+  tab.store(:local, "design", json.encode(each(Example.magazine, Example.dashboard).design()))
+  for screen in [320, 599, 600, 1023, 1024, 1777] {
+    enter(tab, "Screen width", "{screen}")
+    scale = F64(screen) / tab.bounding_box(css(".screen")).width
+    said = tab.texts(css(".caption span"))
+    boxes = tab.bounding_boxes(css(".mock"))
+
+    // The browser lays out in 64ths of a pixel, so a whole width can come out a little short.
+    expect boxes.map(box => "{(box.width * scale + 0.05).floor().to_fixed(0)} px") == said
+  }
+}
+
+test "dragging the edge resizes the screen, and the painter follows" {
+  tab = open_tab("/")
+  stage = tab.bounding_box(css("#stage"))
+  tab.hover(css(".handle"))
+  tab.pointer_down()
+
+  // Half of the stage is a quarter of the ruler's 1920 pixels. The handle is held by its middle.
+  tab.point_at(css("#stage"), stage.width / 2.0 + 12.0, 100.0)
+  expect tab.value("Screen width").to_int() is some(476..=484)
+  expect tab.value("Layout name") == "Phone"
+  tab.press("escape")
+  tab.pointer_up()
+  expect tab.is_visible("Desktop at 1280 px")
+}
+
+test "there's no preview while a region is misshapen, even in another layout" {
+  tab = open_tab("/")
+  tab.click(cell(2, 2))
+  enter(tab, "Screen width", "400")
+  expect tab.is_visible("To repair in Desktop: header, article")
+  expect tab.count(css(".mock")) == 0
+}
