@@ -1,0 +1,50 @@
+// The style rules and their markup, to copy or download.
+import browser
+import icons { Icon }
+import extra/code_view { Code }
+import widgets/tabs { Tabs }
+import ../rules/code
+import ../rules/sheet { Sheet }
+import ../state/editor
+
+table Part   | label: Str   | file_name: Str {
+  styles     | "CSS"        | "layout.css"
+  markup     | "HTML"       | "regions.html"
+  whole_page | "Whole page" | "layout.html"
+}
+
+fn Part.text(self, sheet: Sheet) -> Text {
+  match self {
+    :styles => code.css(sheet, :window)
+    :markup => code.markup(sheet)
+    :whole_page => code.whole_page(sheet)
+  }
+}
+
+var part = Part.styles
+
+fn download() {
+  Files.download(File([@part.text(editor.styles else return)], @part.file_name))
+}
+
+pub view Output() {
+  <section class="panel output" aria-label="Code">
+    <header>
+      <Tabs id="code" aria-label="Code" items={Part.all} selected={@part} on.select={@part = value}>
+        view label(choice) { {choice.label} }
+      </Tabs>
+      <button class="primary small end" disabled={editor.styles is none} on.click={download()}>
+        <Icon name={icons.download}/>"Download"
+      </button>
+    </header>
+    <tabs.Panel id="code" class="listing">
+      if editor.styles is some(sheet) {
+        <Code text={@part.text(sheet)} title={@part.file_name} line_numbers={false}/>
+      } else {
+        <p class="alert danger">
+          "There are no style rules until every misshapen region is repaired."
+        </p>
+      }
+    </tabs.Panel>
+  </section>
+}

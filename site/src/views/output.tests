@@ -1,0 +1,59 @@
+import test_tabs { BrowserTab, css, open_tab }
+import ../steps { cell, enter, stroke }
+
+with test_tabs
+
+fn downloaded(tab: BrowserTab) -> Text {
+  tab.click("Download")
+  tab.downloads().last()?.text() else panic("nothing was downloaded")
+}
+
+test "the CSS follows the painting, and hides an erased region in that layout" {
+  tab = open_tab("/")
+  tab.click("Eraser")
+  stroke(tab, cell(2, 1), cell(4, 1))
+  enter(tab, "Gap", "10")
+  enter(tab, "Margin", "30")
+  text = downloaded(tab)
+  expect text.cut_text("/* Desktop */\n").1?.lines() == [
+    `@media (width >= 1024px) {`,
+    `  .page {`,
+    `    grid-template-columns: 220px minmax(0, 1fr) minmax(0, 1fr) 280px;`,
+    `    grid-template-rows: 96px 1fr 1fr 88px;`,
+    `    grid-template-areas:`,
+    `      "header header  header  header"`,
+    `      ".      article article sidebar"`,
+    `      ".      article article sidebar"`,
+    `      ".      footer  footer  footer";`,
+    `    gap: 10px;`,
+    `    padding: 30px;`,
+    `  }`,
+    `  .page-menu { display: none; }`,
+    `}`,
+  ]
+  expect tab.is_visible("menu is left out of Desktop.")
+
+  tab.click(css(".listing button"))
+  expect tab.copied() == text
+}
+
+test "the HTML has each region's element" {
+  tab = open_tab("/")
+  tab.type("Element", "section")
+  tab.click("HTML")
+  markup = downloaded(tab)
+  expect markup.lines()[1] == `  <section class="page-header">header</section>`
+  tab.click("Whole page")
+  whole = downloaded(tab)
+  expect whole.contains(markup) and whole.contains("@media (width < 600px)")
+}
+
+test "there's no code while a region is misshapen, and a repair brings it back" {
+  tab = open_tab("/")
+  before = downloaded(tab)
+  tab.click(cell(2, 2))
+  expect tab.is_disabled("Download") and not tab.has_text(css(".listing"), "display")
+  tab.click("Repair article")
+  expect tab.has_text(css(".listing"), "display")
+  expect downloaded(tab) == before
+}
