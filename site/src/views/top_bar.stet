@@ -1,6 +1,7 @@
 import icons { Icon }
 import ../state/commands
 import ../state/editor
+import ./design_menu { DesignMenu }
 import ./help { Help }
 
 pub view TopBar() {
@@ -27,6 +28,7 @@ pub view TopBar() {
       >
         <Icon name={icons.redo_2}/>
       </button>
+      <DesignMenu/>
       <button class="ghost" on.click={commands.show_help(true)}>"Help"</button>
     </div>
   </header>

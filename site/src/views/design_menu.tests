@@ -1,0 +1,49 @@
+import test_tabs { BrowserTab, css, open_tab }
+import ../steps { cell, first_picture, picture }
+
+with test_tabs
+
+fn open_file(tab: BrowserTab, contents: [u8]) {
+  tab.add_file("mine.json", "application/json", contents)
+  tab.type(css("input[type=file]"), "mine.json")
+}
+
+test "an example replaces the design, and Undo brings that back" {
+  tab = open_tab("/")
+  tab.click(cell(2, 1))
+  tab.click("Examples")
+  tab.click("Blank grids")
+  expect picture(tab) == "....../....../....../....../......"
+  expect tab.count(css(".finding.is-note")) == 15
+  tab.click("Undo")
+  expect picture(tab) == "hhhh/haas/maas/mfff"
+}
+
+test "the tangle is mended by its three repairs" {
+  tab = open_tab("/")
+  tab.click("Examples")
+  tab.click("A tangle to mend")
+  for name in ["footer", "menu", "article"] {
+    expect tab.is_disabled("Download")
+    tab.press_in("Repair {name}", "enter")
+  }
+
+  expect picture(tab) == "hhhhh/maaas/maaas/maaa./ffff." and tab.is_enabled("Download")
+}
+
+test "a saved file opens again, more than once" {
+  tab = open_tab("/")
+  tab.click("Save")
+  for _ in 0..2 {
+    tab.click(cell(2, 1))
+    open_file(tab, tab.downloads()[0].body)
+    expect picture(tab) == first_picture
+  }
+}
+
+test "a file that isn't a design changes nothing" {
+  tab = open_tab("/")
+  open_file(tab, "[1, 2]")
+  expect tab.is_visible("“mine.json” isn’t a design that this page can read.")
+  expect tab.is_disabled("Undo")
+}
