@@ -22,7 +22,8 @@ html, body { background: var(--desk); }
 
 @media (min-width: 72rem) {
   .workspace { grid-template: auto auto 1fr / 15rem minmax(0, 8fr) minmax(0, 7fr); }
-  .regions { grid-row: span 2; align-self: stretch; }
+  .regions { grid-row: span 2; }
+  .checks ul { max-height: 22.5rem; overflow-y: auto; }
 }
 
 .panel {

@@ -43,7 +43,7 @@ pub fn dab(cell: Cell) {
 }
 
 pub fn press(pointer: Int, cell: Cell) {
-  if @stroke is some(stroke) and stroke.pointer != pointer { return }
+  if editor.is_dragging and @stroke is some(stroke) and stroke.pointer != pointer { return }
   editor.begin_drag()
   extend(Stroke { pointer, first: cell, last: cell }, cell)
 }

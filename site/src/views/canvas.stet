@@ -71,6 +71,7 @@ view CellButton(cell: Cell) {
     id="cell-{cell.row}-{cell.column}"
     class="cell plain"
     aria-label="Row {cell.row + 1}, column {cell.column + 1}: {@name}"
+    data-allow-double-press=""
     tabindex={if cell == @cursor { 0 } else { -1 }}
     style.top="{@row_edges[cell.row]}%"
     style.left="{@column_edges[cell.column]}%"

@@ -47,7 +47,7 @@ pub view Checks() {
       <p class="alert success">"Every region is solid, wide enough and in reading order."</p>
     }
     <ul tabindex="-1">
-      for at, entry in @entries key at { <FindingRow entry={entry}/> }
+      for entry in @entries key entry { <FindingRow entry={entry}/> }
     </ul>
   </section>
 }

@@ -41,11 +41,11 @@ test "a repair is outlined, and then does what it said" {
 
 test "following one layout's order puts the others out of order" {
   tab = open_tab("/")
-  expect tab.count(css("line.backward")) == 0
+  expect tab.count(css("path.backward")) == 0
   tab.click("Read in Phone’s order")
   expect tab.texts(css(".swatch .name")) == ["header", "article", "menu", "sidebar", "footer"]
   expect tab.count(css(".finding"), showing: "menu is seen before article") == 2
-  expect tab.count(css("line.backward")) == 1
+  expect tab.count(css("path.backward")) == 1
 }
 
 test "fixed columns that don't fit are reported, and can be looked at" {

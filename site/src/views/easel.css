@@ -3,7 +3,7 @@
   flex: 1;
   grid-template:
     ".    columns ." 1.75rem
-    "rows canvas  add-column" minmax(max(17rem, var(--rows) * 2.4rem), 1fr)
+    "rows canvas  add-column" minmax(max(17rem, 100vh - 35rem, var(--rows) * 2.4rem), 1fr)
     ".    add-row ." 1.6rem
     / 1.75rem minmax(calc(var(--columns) * 2.4rem), 1fr) 1.6rem;
   overflow-x: auto;
@@ -23,3 +23,14 @@ footer > button { margin-inline-start: auto; }
   font-weight: 650;
 }
 .layout-name:is(:hover, :focus) { border-color: var(--input); }
+
+.quick-palette { display: flex; flex-wrap: wrap; gap: 0.3rem; }
+.quick-palette button { background: var(--wash); }
+.quick-palette [aria-pressed="true"] {
+  background: var(--fill);
+  box-shadow: inset 0 0 0 2px var(--strong);
+  color: var(--foreground);
+}
+@media (min-width: 46rem) {
+  .quick-palette { display: none; }
+}

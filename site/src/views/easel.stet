@@ -5,6 +5,7 @@ import ../state/editor
 import ../state/painter { Tool }
 import ../state/screens
 import ./canvas { Canvas }
+import ./colors { hue_of }
 import ./number_field { NumberField }
 import ./tracks { TrackSizes }
 
@@ -22,6 +23,7 @@ pub view Easel() {
       />
       <Tools/>
     </header>
+    <QuickPalette/>
     <div
       class="board"
       style.--rows={editor.grid.rows.size}
@@ -70,6 +72,22 @@ view LayoutSettings() {
       <Icon name={icons.trash_2}/>
     </button>
   </footer>
+}
+
+// On a phone the list of regions is a screen away, so they're repeated beside the canvas.
+view QuickPalette() {
+  <div class="quick-palette" role="group" aria-label="Region to paint">
+    for region in editor.regions.all {
+      <button
+        class="small tinted"
+        style.--hue={hue_of(region.id)}
+        aria-pressed={painter.region == region}
+        on.click={painter.pick_region(region.id)}
+      >
+        {region.name}
+      </button>
+    }
+  </div>
 }
 
 view Tools() {

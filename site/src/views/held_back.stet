@@ -4,7 +4,7 @@ import ../state/editor
 
 // Stands in for the preview while there are no style rules, and says why.
 pub view HeldBack() {
-  <div class="empty" style.flex="1">
+  <div class="empty">
     <Icon name={icons.shapes}/>
     <b>"Every region has to be one solid rectangle"</b>
     for index, layout in editor.layouts.all key index {

@@ -1,21 +1,24 @@
 .labels { position: absolute; inset: 0; overflow: hidden; pointer-events: none; }
 
-line {
+svg { width: 100%; height: 100%; }
+
+path {
+  fill: none;
+  vector-effect: non-scaling-stroke;
   stroke: var(--foreground);
   stroke-width: 2.5;
   stroke-dasharray: 0 7;
   stroke-linecap: round;
   opacity: 0.45;
 }
-line.backward { stroke: var(--destructive); stroke-width: 3; stroke-dasharray: none; opacity: 1; }
+path.backward { stroke: var(--destructive); stroke-width: 3; stroke-dasharray: none; opacity: 1; }
 
 .label {
   position: absolute;
   translate: -50% -50%;
   display: flex;
   align-items: center;
-  gap: 5px;
-  padding: 3px 9px 3px 3px;
+  padding: 3px;
   border-radius: 99px;
   background: var(--card);
   box-shadow: 0 1px 3px #0003;
@@ -23,4 +26,5 @@ line.backward { stroke: var(--destructive); stroke-width: 3; stroke-dasharray: n
   font-weight: 600;
   white-space: nowrap;
 }
+.label span { padding-inline-end: 4px; overflow: hidden; text-indent: 4px; text-overflow: ellipsis; }
 .label.misshapen { outline: 2px solid var(--destructive); color: var(--destructive); }

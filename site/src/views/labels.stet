@@ -5,38 +5,42 @@ import ../state/editor
 import ./canvas
 import ./colors { hue_of }
 
-data Point { x: F64, y: F64 }
+// Where a label goes, and the width that it has there.
+data Spot { x: F64, y: F64, room: F64 }
 
 live path = reading_path(editor.grid, editor.regions)
 
 // The middle of a misshapen region may not be in it, so that one is labeled on its first cell.
-fn label_point(stop: Stop) -> Point {
+fn spot_for(stop: Stop) -> Spot {
   (columns, rows) = (canvas.column_edges, canvas.row_edges)
   rect = match shape_of(editor.grid, stop.region.id) {
     :solid(whole) => whole
     else => Rect.between(stop.cell, stop.cell)
   }
 
-  Point {
+  Spot {
     x: (columns[rect.left] + columns[rect.right + 1]) / 2.0,
     y: (rows[rect.top] + rows[rect.bottom + 1]) / 2.0,
+    room: columns[rect.right + 1] - columns[rect.left],
   }
 }
 
+// A backward step bows to one side, or in a single column it would lie on top of the others.
+fn curve(from: Spot, to: Spot, is_backward: Bool) -> Text {
+  bow = if is_backward { 0.9 } else { 0.0 }
+  x = ((from.x + to.x) / 2.0 + (from.y - to.y) * bow).clamp(0.0, 100.0)
+  y = ((from.y + to.y) / 2.0 + (from.x - to.x) * bow).clamp(0.0, 100.0)
+  "M {from.x} {from.y} Q {x} {y} {to.x} {to.y}"
+}
+
 pub view RegionLabels() {
-  live points = @path.map(stop => label_point(stop))
+  live spots = @path.map(stop => spot_for(stop))
 
   <div class="labels" aria-hidden="true">
-    <svg width="100%" height="100%">
+    <svg viewBox="0 0 100 100" preserveAspectRatio="none">
       for at in 1..@path.size {
-        (from, to) = (@points[at - 1], @points[at])
-        <line
-          class.backward={@path[at].is_seen_before(@path[at - 1])}
-          x1="{from.x}%"
-          y1="{from.y}%"
-          x2="{to.x}%"
-          y2="{to.y}%"
-        />
+        is_backward = @path[at].is_seen_before(@path[at - 1])
+        <path class.backward={is_backward} d={curve(@spots[at - 1], @spots[at], is_backward)}/>
       }
     </svg>
     for at, stop in @path key stop.region.id {
@@ -45,8 +49,9 @@ pub view RegionLabels() {
         class="label tinted"
         class.misshapen={shape_of(editor.grid, stop.region.id) is :misshapen}
         style.--hue={hue_of(stop.region.id)}
-        style.left="{@points[at].x}%"
-        style.top="{@points[at].y}%"
+        style.left="{@spots[at].x}%"
+        style.top="{@spots[at].y}%"
+        style.max-width="{@spots[at].room}%"
       >
         <b class="ordinal">"{position + 1}"</b>
         <span>{stop.region.name}</span>

@@ -1,14 +1,13 @@
 .backdrop {
-  display: grid;
+  position: relative;
   flex: 1;
-  align-items: center;
-  padding: 0.8rem 1.5rem 0.8rem 0.8rem;
+  min-height: 22rem;
   overflow: hidden;
   border-radius: 10px;
   background: radial-gradient(var(--accent) 1.2px, transparent 1.4px) 0 0 / 12px 12px, var(--muted);
 }
 
-#stage { display: flex; align-items: center; min-width: 0; }
+#stage { position: absolute; inset: 1rem 1.5rem 1rem 1rem; display: flex; align-items: center; }
 
 .frame {
   flex: none;
@@ -18,7 +17,7 @@
   box-shadow: 0 0 0 3px var(--foreground), 0 8px 20px #0003;
 }
 
-.screen { container-type: inline-size; overflow: auto hidden; scale: var(--zoom); transform-origin: 0 0; }
+.screen { container-type: inline-size; overflow: auto; scale: var(--zoom); transform-origin: 0 0; }
 
 .handle { position: relative; flex: none; align-self: stretch; width: 24px; cursor: ew-resize; }
 .handle::after {

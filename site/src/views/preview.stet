@@ -10,10 +10,10 @@ import ../state/screens
 import ./held_back { HeldBack }
 import ./mock_region { MockRegion }
 
-const stage_height = 320.0
 const tallest_screen = 960.0
 
 var stage_width = 440.0
+var stage_height = 320.0
 
 // The frame grows with the square root of the screen's width. That way a desktop fits the stage, a
 // phone is still large enough to see, and the frame's edge always moves when the width does.
@@ -28,7 +28,9 @@ fn screen_width_for(frame: F64) -> Size {
 
 task measure_stage {
   await page.watch_rect("#stage", rect => {
-    if rect is some(box) { @stage_width = max(box.width, 1.0) }
+    if rect is some(box) {
+      (@stage_width, @stage_height) = (max(box.width, 1.0), box.height)
+    }
   })
 }
 
@@ -40,7 +42,7 @@ pub view Preview() {
       if editor.styles is not none { <p class="hint end">"Drag the edge to resize"</p> }
     </header>
     <div class="backdrop">
-      <div id="stage" style.min-height="{stage_height}px">
+      <div id="stage">
         if editor.styles is some(sheet) {
           <Frame sheet={sheet}/>
           <Handle/>
@@ -54,7 +56,7 @@ pub view Preview() {
 
 view Frame(sheet: Sheet) {
   live rules = code.css(sheet, :preview)
-  live height = min(stage_height / @zoom, tallest_screen)
+  live height = min(@stage_height / @zoom, tallest_screen)
 
   task apply_rules {
     restart on @rules

@@ -41,12 +41,16 @@
 }
 .breakpoint:is(:hover, :focus-visible)::after { background: var(--foreground); }
 
-.needle { position: absolute; top: calc(100% - 10px); height: 16px; border-left: 2px solid var(--foreground); translate: -1px; pointer-events: none; }
+.needle { position: absolute; top: calc(100% - 7px); height: 9px; border-left: 2px solid var(--foreground); translate: -1px; pointer-events: none; }
 
 /* The slider overhangs by half of its thumb, so that the thumb's middle lines up with the bands. */
 input[type="range"] { width: calc(100% + 16px); max-width: none; height: 1.2rem; min-height: 0; margin: 0 -8px; }
 
-.tally { flex: none; }
+.tally { flex: none; border-radius: 99px; box-shadow: inset 0 0 0 1px currentColor; }
+@container (width < 8rem) {
+  .tally { position: absolute; top: 3px; right: 3px; width: 8px; height: 8px; min-height: 0; padding: 0; background: currentColor; font-size: 0; }
+  .words small { font-size: 0.65rem; }
+}
 
 /* These stripes mark the widths at which something doesn't fit. */
 .tight {

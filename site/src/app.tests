@@ -1,0 +1,27 @@
+import test_tabs { css, open_tab, role }
+import ./steps { cell, picture }
+
+with test_tabs
+
+test "the page fits a phone, even with twelve columns, and can be painted there" {
+  tab = open_tab("/")
+  tab.resize(360, 740)
+  tab.tap(css(".quick-palette button", text: "footer"))
+  tab.tap(cell(4, 1))
+  expect picture(tab) == "hhhh/maas/maas/ffff"
+  for _ in 4..12 { tab.press_in(role(:button, "Add a column"), "enter") }
+  expect not tab.overflows_horizontally(css("html"))
+}
+
+test "a double click on a repair makes only that repair" {
+  tab = open_tab("/")
+  tab.click("Examples")
+  tab.click("A tangle to mend")
+  tab.double_click("Repair menu")
+  expect tab.texts(css(".repair button")) == ["Repair footer", "Repair article"]
+}
+
+test "nothing that's done at random breaks the page" {
+  set_time_limit(5m)
+  open_tab("/").run_random_steps(150)
+}
