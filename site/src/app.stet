@@ -1,6 +1,7 @@
 import widgets/toasts
 import widgets/tooltips
 import ./state/commands
+import ./state/editor
 import ./views/checks { Checks }
 import ./views/easel { Easel }
 import ./views/output { Output }
@@ -12,6 +13,11 @@ import ./views/top_bar { TopBar }
 view Page() {
   <div class="app" on.keydown={commands.press(event)}>
     <TopBar/>
+    if editor.is_unreadable {
+      <p class="alert warning">
+        "The design that this browser kept couldn’t be read, so here’s an example."
+      </p>
+    }
     <main class="workspace"><Ruler/><RegionList/><Easel/><Preview/><Checks/><Output/></main>
     <toasts.ToastList/>
     <tooltips.Tooltips/>

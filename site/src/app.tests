@@ -21,6 +21,13 @@ test "a double click on a repair makes only that repair" {
   expect tab.texts(css(".repair button")) == ["Repair footer", "Repair article"]
 }
 
+test "a damaged design is reported" {
+  tab = open_tab("/")
+  tab.store(:local, "design", "[]")
+  tab.reload()
+  expect tab.is_visible("The design that this browser kept couldn’t be read, so here’s an example.")
+}
+
 test "nothing that's done at random breaks the page" {
   set_time_limit(5m)
   open_tab("/").run_random_steps(150)

@@ -27,6 +27,13 @@ pub fn css(sheet: Sheet, target: Target) -> Text {
   parts.join("\n\n") + "\n"
 }
 
+// The numbers of the first and the last line that one layout has in the CSS.
+pub fn lines_of_block(sheet: Sheet, index: Size) -> (Int, Int) {
+  sizes = sheet.blocks.map(block => block_css(block, sheet.regions, :window).lines().size)
+  last = css(sheet, :window).lines().size - sizes[index + 1..].sum(size => size + 1)
+  (last - sizes[index] + 1, last)
+}
+
 fn block_css(block: Block, regions: [Region], target: Target) -> Text {
   layout = block.layout
   var lines: List<Text> = [

@@ -65,6 +65,8 @@ test "a middle layout is bounded on both sides" {
     .contains("@media (600px <= width < 1024px)")
 }
 
+expect [0, 1].map(index => lines_of_block(sheet_of(small_design()), index)) == [(10, 21), (23, 34)]
+
 test "the markup is in reading order" {
   var design = small_design()
   design.regions.move(0, 1)

@@ -36,6 +36,7 @@ pub live layout = @layouts.all[@index]
 pub live grid = @layout.grid
 pub live styles = sheet_for(@shown)
 pub live is_dragging = @draft is not none
+pub live is_unreadable = @store.is_unreadable
 pub live can_undo = @history.can_undo()
 pub live can_redo = @history.can_redo()
 

@@ -39,7 +39,7 @@ pub view Output() {
     </header>
     <tabs.Panel id="code" class="listing">
       if editor.styles is some(sheet) {
-        <Code text={@part.text(sheet)} title={@part.file_name} line_numbers={false}/>
+        <Listing sheet={sheet}/>
       } else {
         <p class="alert danger">
           "There are no style rules until every misshapen region is repaired."
@@ -47,4 +47,22 @@ pub view Output() {
       }
     </tabs.Panel>
   </section>
+}
+
+// The CSS opens at the layout that's being painted, so that each stroke can be seen to change it.
+view Listing(sheet: Sheet) {
+  live marked: (Int, Int)? = if @part is :styles {
+    code.lines_of_block(sheet, editor.index)
+  } else {
+    none
+  }
+
+  task follow_layout {
+    restart on @marked
+
+    (first, _) = @marked else return
+    Window.scroll_to_row("listing", "{first}", 0.0)
+  }
+
+  <Code id="listing" text={@part.text(sheet)} title={@part.file_name} marked={@marked}/>
 }

@@ -1,5 +1,5 @@
 import test_tabs { BrowserTab, css, open_tab }
-import ../steps { cell, enter, stroke }
+import ../steps { cell, enter, pick_layout, stroke }
 
 with test_tabs
 
@@ -35,6 +35,14 @@ test "the CSS follows the painting, and hides an erased region in that layout" {
 
   tab.click(css(".listing button"))
   expect tab.copied() == text
+}
+
+test "the listing scrolls to the chosen layout, and the page stays where it is" {
+  tab = open_tab("/")
+  pick_layout(tab, "Tablet")
+  comment = tab.bounding_boxes(css("#listing span", text: "/* Tablet */"))[0]
+  expect (comment.y - tab.bounding_box(css("#listing")).y).abs() < 60.0
+  expect tab.bounding_box(css("h1")).y > 0.0
 }
 
 test "the HTML has each region's element" {
