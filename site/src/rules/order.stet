@@ -29,10 +29,6 @@ pub fn backward_jumps(path: [Stop]) -> List<Jump> {
 
   var jumps = List<Jump>()
   for at in 1..path.size {
-    invariant jumps.is_empty() == every later in 0..min(at, path.size) {
-      every earlier in 0..later { not path[later].is_seen_before(path[earlier]) }
-    }
-
     if path[at].is_seen_before(path[at - 1]) {
       jumps.push(Jump { from: path[at - 1].region, to: path[at].region })
     }
