@@ -72,6 +72,11 @@ pub fn smallest_repair(grid: Grid, id: RegionId) -> Rect? {
 pub data Repair { rect: Rect, added: List<Cell>, erased: List<Cell>, after: Grid }
 
 pub fn repair_for(grid: Grid, id: RegionId) -> Repair? {
+  claim result?.rect == smallest_repair(grid, id)
+  claim if result is some(offer) {
+    offer.after == reshaped(grid, id, offer.rect) and fills(offer.after, id, offer.rect)
+  }
+
   rect = try smallest_repair(grid, id)
   changed = grid.cells().filter(cell => is_changed(grid, id, rect, cell))
   Repair {
