@@ -14,6 +14,11 @@ html, body { background: var(--desk); }
 
 .workspace { display: grid; grid-template-columns: minmax(0, 1fr); gap: 0.75rem; }
 
+/* A phone's first screen shows the canvas, which has its own palette there. */
+@media (width < 46rem) {
+  .widths, #easel { order: -1; }
+}
+
 @media (min-width: 46rem) {
   .workspace { grid-template-columns: 15rem minmax(0, 1fr); }
   .widths { grid-column: 1 / -1; }

@@ -3,7 +3,7 @@
   flex: 1;
   grid-template:
     ".    columns ." 1.75rem
-    "rows canvas  add-column" minmax(max(17rem, 100vh - 35rem, var(--rows) * 2.4rem), 1fr)
+    "rows canvas  add-column" minmax(max(17rem, min(100vh - 35rem, 32vw), var(--rows) * 2.4rem), 1fr)
     ".    add-row ." 1.6rem
     / 1.75rem minmax(calc(var(--columns) * 2.4rem), 1fr) 1.6rem;
   overflow-x: auto;
