@@ -30,6 +30,9 @@ test "a repair is outlined, and then does what it said" {
   tab.click(cell(1, 2))
   expect tab.texts(css(".is-error p"))
     == ["header isn’t one solid rectangle. The smallest repair adds 1 cell and erases 1 cell."]
+  outline = tab.bounding_box(css(".outline"))
+  expect outline.width.round() == tab.bounding_box(css(".canvas")).width.round()
+  expect outline.height.round() == tab.bounding_box(cell(1, 1)).height.round()
   expect tab.bounding_box(css(".added")).overlaps(tab.bounding_box(cell(1, 2)))
   expect tab.bounding_box(css(".erased")).overlaps(tab.bounding_box(cell(3, 4)))
 
@@ -56,9 +59,17 @@ test "fixed columns that don't fit are reported, and can be looked at" {
 
   // That's 700 + 280 in columns and 5 * 24 in spacing. The article then has one gap of 24.
   expect headlines(tab)[2] == "The grid doesn’t fit the screen at 1024–1099 px."
+  expect tab.has_text(css(".checks"), "Its fixed columns and spacing take 1100 px.")
   expect headlines(tab)[3] == "article is too narrow at 1024–1355 px."
   tab.click(css(".finding:nth-child(4) .place"))
   expect tab.value("Screen width") == "1024" and tab.value("Name") == "article"
+}
+
+test "a region's minimum width decides where it's too narrow" {
+  tab = open_tab("/")
+  tab.click("Paint menu")
+  enter(tab, "Min. width", "221")
+  expect headlines(tab)[2] == "menu is too narrow at 1024 px and up."
 }
 
 test "a smaller narrowest screen finds more" {

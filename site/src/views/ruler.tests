@@ -1,5 +1,6 @@
 import test_tabs { BrowserTab, css, open_tab }
 import ../steps { cell, enter, first_picture, pick_layout, picture }
+import ./colors { hue_of }
 
 with test_tabs
 
@@ -24,10 +25,20 @@ test "the screen width decides which layout is painted" {
   expect tab.value("Screen width") == "390" and tab.value("Layout name") == "Phone"
 }
 
+test "a layout's thumbnail has its regions where they're painted" {
+  tab = open_tab("/")
+  sidebar_cells = ".band[aria-pressed=true] rect[style*='{hue_of(3)}']"
+  expect tab.count(css(sidebar_cells)) == 2
+  expect tab.count(css("{sidebar_cells}[x='3']:is([y='1'], [y='2'])")) == 2
+}
+
 test "a dragged breakpoint stops at its neighbor, and Escape puts it back" {
   tab = open_tab("/")
   drag_tablet_start(tab, 300.0)
-  expect bands(tab) != first_bands
+
+  // One pixel of the ruler is about two of the screen.
+  start = tab.attribute(css("[aria-label='Start of Tablet']"), "aria-valuenow")
+  expect start?.to_int() is some(298..=302)
   tab.press("escape")
   tab.pointer_up()
   expect bands(tab) == first_bands and tab.is_disabled("Undo")
