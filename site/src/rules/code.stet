@@ -19,7 +19,7 @@ pub fn css(sheet: Sheet, target: Target) -> Text {
     "  min-height: {target.full_height};",
     "}",
   ]
-  areas = sheet.regions.map(region => ".page-{region.name} \{ grid-area: {region.name}; }")
+  areas = sheet.regions.map(area_css)
 
   var parts: List<Text> = [page.join("\n")]
   if not areas.is_empty() { parts.push(areas.join("\n")) }
@@ -32,6 +32,12 @@ pub fn lines_of_block(sheet: Sheet, index: Size) -> (Int, Int) {
   sizes = sheet.blocks.map(block => block_css(block, sheet.regions, :window).lines().size)
   last = css(sheet, :window).lines().size - sizes[index + 1..].sum(size => size + 1)
   (last - sizes[index] + 1, last)
+}
+
+// Browsers give a figure margins, which would leave it 80 pixels narrower than it was checked at.
+fn area_css(region: Region) -> Text {
+  reset = if region.tag is :figure { " margin: 0;" } else { "" }
+  ".page-{region.name} \{ grid-area: {region.name};{reset} }"
 }
 
 fn block_css(block: Block, regions: [Region], target: Target) -> Text {

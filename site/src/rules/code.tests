@@ -60,6 +60,11 @@ test "the rules place each region, and hide the one that's left out" {
   ]
 }
 
+test "a figure loses the margins that browsers give it" {
+  expect css(sheet_of(Example.dashboard.design()), :window)
+    .contains(`.page-chart { grid-area: chart; margin: 0; }`)
+}
+
 test "a middle layout is bounded on both sides" {
   expect css(sheet_of(Example.magazine.design()), :window)
     .contains("@media (600px <= width < 1024px)")

@@ -1,0 +1,114 @@
+#!/usr/bin/env node
+// Takes the code that the built page offers for download, and has Chromium lay it out on both sides
+// of every breakpoint. A page test can't, since its tab only ever shows the painter itself.
+import assert from "node:assert/strict";
+import { withTab } from "./support/chromium.mjs";
+import { designs } from "./support/designs.mjs";
+
+// No row has to grow for its text on a screen this tall.
+const screenHeight = 3000;
+
+// Chromium rounds each track to a 64th of a pixel, and there are up to twelve.
+const rounding = 12 / 64;
+
+// Runs in the painter, and returns each file that Download hands to the browser.
+async function downloadAll() {
+  async function waitFor(find) {
+    while (!find()) await new Promise((resume) => setTimeout(resume, 10));
+    return find();
+  }
+
+  const files = {};
+  const makeAddress = URL.createObjectURL;
+  for (const part of ["CSS", "HTML", "Whole page"]) {
+    const button = (label) =>
+      [...document.querySelectorAll(".output button")].find((it) => it.textContent === label);
+    (await waitFor(() => button(part))).click();
+    await waitFor(() => button(part).ariaSelected === "true");
+
+    let file;
+    URL.createObjectURL = (blob) => makeAddress((file = blob));
+    button("Download").click();
+    files[part] = await (await waitFor(() => file)).text();
+  }
+
+  return files;
+}
+
+// Runs in a blank page, and returns the regions' boxes on each screen. A hidden region has none.
+async function measure(html, screens, height) {
+  const frame = Object.assign(document.createElement("iframe"), { srcdoc: html });
+  await new Promise((loaded) => document.body.append(Object.assign(frame, { onload: loaded })));
+
+  return screens.map((screen) => {
+    frame.style = `border: 0; width: ${screen}px; height: ${height}px`;
+    return [...frame.contentDocument.querySelectorAll(".page > *")].map((element) => ({
+      name: element.textContent,
+      box: element.getClientRects()[0]?.toJSON() ?? null,
+    }));
+  });
+}
+
+// Where the tracks with these indexes begin, and how far they reach.
+function stretch(tracks, indexes, room, { gap, margin }) {
+  const sum = (numbers) => numbers.reduce((a, b) => a + b, 0);
+  const taken = 2 * margin + gap * (tracks.length - 1) + sum(tracks.map((it) => it.fixed ?? 0));
+  const oneShare = Math.max(0, room - taken) / sum(tracks.map((it) => it.share ?? 0));
+  const steps = tracks.map((it) => (it.fixed ?? it.share * oneShare) + gap);
+  return [margin + sum(steps.slice(0, indexes[0])), sum(indexes.map((at) => steps[at])) - gap];
+}
+
+// Where the paint says that a region goes, worked out without any of the page's code.
+function paintedBox({ layouts }, id, screen) {
+  const layout = layouts.all[layouts.starts.findLastIndex((start) => start <= screen)];
+  const { columns, rows, owners } = layout.grid;
+  const down = [...rows.keys()].filter((row) => owners[row].includes(id));
+  const across = [...columns.keys()].filter((column) => owners.some((line) => line[column] === id));
+  if (down.length === 0) return null;
+
+  const [x, width] = stretch(columns, across, screen, layout);
+  const [y, height] = stretch(rows, down, screenHeight, layout);
+  return { x, y, width, height };
+}
+
+// No box can be smaller than its own padding.
+function checkBox(box, painted, padding, where) {
+  assert.equal(box ? "shown" : "hidden", painted ? "shown" : "hidden", `${where}: shown or hidden`);
+  if (!painted) return;
+
+  const [width, height] = [painted.width, painted.height].map((it) => Math.max(it, 2 * padding));
+  for (const [side, wanted] of Object.entries({ ...painted, width, height })) {
+    const complaint = `${where}: ${side} is ${box[side]}, and should be ${wanted}`;
+    assert.ok(Math.abs(box[side] - wanted) <= rounding, complaint);
+  }
+}
+
+async function checkPage(tab, design, { title, html, padding }) {
+  const around = (start) => [start - 1, start - 0.5, start, start + 1];
+  const screens = [320, 4200, ...design.layouts.starts.flatMap(around)].filter((it) => it > 0);
+  await tab.visit("about:blank");
+  const measured = await tab.run(measure, html, screens, screenHeight);
+
+  const regions = design.regions.all;
+  for (const [at, screen] of screens.entries()) {
+    assert.deepEqual(measured[at].map((it) => it.name), regions.map((it) => it.name));
+    for (const [position, { id, name }] of regions.entries()) {
+      const where = `${title}, ${name} at ${screen} px`;
+      checkBox(measured[at][position].box, paintedBox(design, id, screen), padding, where);
+    }
+  }
+}
+
+await withTab(process.env.SITE, async (tab, painter) => {
+  for (const [name, design] of Object.entries(designs)) {
+    await tab.visit(painter);
+    await tab.run((text) => localStorage.setItem("design", text), JSON.stringify(design));
+    await tab.visit(painter);
+    const files = await tab.run(downloadAll);
+
+    const pasted = `<!doctype html><style>body { margin: 0 } ${files.CSS}</style>${files.HTML}`;
+    await checkPage(tab, design, { title: `The CSS for ${name}`, html: pasted, padding: 0 });
+    const whole = files["Whole page"];
+    await checkPage(tab, design, { title: `The whole page for ${name}`, html: whole, padding: 8 });
+  }
+});
