@@ -65,7 +65,7 @@ pub fn findings_in(design: Design, index: Size) -> List<Finding> {
   grid = design.layouts.all[index].grid
   var found = design.regions.all.filter_map(region => check_region(design, index, region))
   if check_overflow(design, index) is some(screens) { found.insert(0, :overflow(screens)) }
-  jumps = order.backward_jumps(order.reading_path(grid, design.regions))
+  jumps = order.order_warnings(grid, design.regions)
   found += jumps.map(jump => Finding.jump(jump))
   found.sorted_by(finding => Int(finding.severity()))
 }

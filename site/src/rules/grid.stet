@@ -12,6 +12,11 @@ pub fn Cell.moved(self, down: Int, across: Int) -> Cell {
   Cell { row: @row + down, column: @column + across }
 }
 
+// The rows go from the top, and each row from the left.
+pub spec fn comes_before(a: Cell, b: Cell) -> Bool {
+  a.row < b.row or (a.row == b.row and a.column < b.column)
+}
+
 pub type Grid {
   pub readonly columns: List<Track>,
   pub readonly rows: List<Track>,
@@ -48,6 +53,9 @@ pub fn Grid.owner(self, cell: Cell) -> RegionId? {
 pub fn Grid.cells(self) -> List<Cell> {
   claim every cell: Cell { result.has(cell) == @has(cell) }
   claim result.size == @rows.size * @columns.size
+  claim every later in 0..result.size {
+    every earlier in 0..later { comes_before(result[earlier], result[later]) }
+  }
 
   var cells = List<Cell>()
   for row in 0..@rows.size {
