@@ -42,6 +42,7 @@ pub spec fn goes_backward(grid: Grid, regions: [Region], jump: Jump) -> Bool {
 pub fn order_warnings(grid: Grid, regions: Regions) -> List<Jump> {
   claim result.is_empty() == is_in_order(grid, regions.all)
   claim every jump in result { goes_backward(grid, regions.all, jump) }
+  claim result.all_distinct(jump => jump)
 
   backward_jumps(reading_path(grid, regions))
 }
@@ -88,8 +89,14 @@ pub fn backward_jumps(path: [Stop]) -> List<Jump> {
     }
   }
 
+  claim if path.all_distinct(stop => stop.region) { result.all_distinct(jump => jump) }
+
   var jumps = List<Jump>()
   for at in 1..path.size {
+    invariant every jump in jumps {
+      any earlier in 0..at { earlier < path.size and jump.to == path[earlier].region }
+    }
+
     if path[at].is_seen_before(path[at - 1]) {
       jumps.push(Jump { from: path[at - 1].region, to: path[at].region })
     }

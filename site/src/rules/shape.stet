@@ -43,28 +43,39 @@ pub spec fn is_left_out(grid: Grid, id: RegionId) -> Bool {
   every cell: Cell { grid.owner(cell) != id }
 }
 
+pub spec fn is_solid(grid: Grid, id: RegionId) -> Bool {
+  any rect: Rect { fills(grid, id, rect) }
+}
+
+pub spec fn is_misshapen(grid: Grid, id: RegionId) -> Bool {
+  not is_left_out(grid, id) and not is_solid(grid, id)
+}
+
 pub type Shape = left_out | solid(Rect) | misshapen
 
 pub fn shape_of(grid: Grid, id: RegionId) -> Shape {
   claim (result is :left_out) == is_left_out(grid, id)
   claim if result is :solid(rect) { fills(grid, id, rect) and rect.fits(grid) }
+  claim (result is :misshapen) == is_misshapen(grid, id)
+
+  // A true rectangle is never called misshapen.
+  claim every rect: Rect {
+    if fills(grid, id, rect) { result == :solid(rect) }
+  }
 
   cells = grid.cells()
+  prove every rect: Rect {
+    if fills(grid, id, rect) {
+      grid.owner(rect.first()) == id
+        and grid.owner(rect.last()) == id
+        and cells.has(rect.first())
+        and cells.has(rect.last())
+    }
+  }
+
   around = enclose(cells.filter(cell => grid.owner(cell) == id)) else return :left_out
   has_hole = cells.any(cell => around.has(cell) and grid.owner(cell) != id)
   if has_hole { :misshapen } else { :solid(around) }
-}
-
-// A true rectangle is never called misshapen.
-pub proof fn rectangles_are_solid(grid: Grid, id: RegionId, rect: Rect) {
-  require fills(grid, id, rect)
-  claim if shape_of(grid, id) returns shape { shape == :solid(rect) }
-
-  (first, last) = (rect.first(), rect.last())
-  prove rect.has(first) and rect.has(last)
-  prove (grid.owner(first) == id) == rect.has(first)
-  prove (grid.owner(last) == id) == rect.has(last)
-  prove if grid.cells() returns cells { cells.has(first) and cells.has(last) }
 }
 
 fn enclose(cells: [Cell]) -> Rect? {

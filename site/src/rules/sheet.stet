@@ -3,7 +3,7 @@ import ./design { Design }
 import ./grid { Grid }
 import ./layouts { Layout, Widths }
 import ./regions { Region }
-import ./shape { is_left_out, shape_of }
+import ./shape { is_left_out, is_misshapen, shape_of }
 
 // The rules for one range of screen widths.
 pub data Block { widths: Widths, layout: Layout, hidden: List<Region> }
@@ -16,7 +16,7 @@ pub fn sheet_for(design: Design) -> Sheet? {
 
   // There are rules when no region is misshapen in any layout, and only then.
   claim (result is none) == any layout in layouts {
-    any region in design.regions.all { shape_of(layout.grid, region.id) is :misshapen }
+    any region in design.regions.all { is_misshapen(layout.grid, region.id) }
   }
 
   claim if result is some(sheet) {
