@@ -1,6 +1,6 @@
 // Finds the smallest change that turns a misshapen region into one solid rectangle.
 import ./grid { Cell, Grid, RegionId }
-import ./shape { Rect, fills, is_left_out, shape_of }
+import ./shape { Rect, fills, is_left_out, is_misshapen, is_solid, shape_of }
 
 // The grid once the region has been given the whole rectangle, and erased everywhere else.
 pub fn reshaped(grid: Grid, id: RegionId, rect: Rect) -> Grid {
@@ -29,7 +29,14 @@ pub proof fn changed_cells_are_those_that_differ(grid: Grid, id: RegionId, rect:
 
 // A repair mustn't wipe out another region or bend a solid one. Otherwise two repairs could go on
 // undoing each other forever.
+spec fn is_harmed(before: Grid, after: Grid, id: RegionId) -> Bool {
+  (not is_left_out(before, id) and is_left_out(after, id))
+    or (is_solid(before, id) and not is_solid(after, id))
+}
+
 fn spares(before: Grid, after: Grid, id: RegionId) -> Bool {
+  claim if not is_left_out(before, id) { result == not is_harmed(before, after, id) }
+
   match shape_of(after, id) {
     :solid(_) => true
     :misshapen => shape_of(before, id) is :misshapen
@@ -38,6 +45,11 @@ fn spares(before: Grid, after: Grid, id: RegionId) -> Bool {
 }
 
 pub fn is_harmless(grid: Grid, id: RegionId, rect: Rect) -> Bool {
+  // It's no stricter than that either, or a smaller repair could be passed over.
+  claim result == every other: RegionId {
+    other == id or not is_harmed(grid, reshaped(grid, id, rect), other)
+  }
+
   after = reshaped(grid, id, rect)
   grid.regions().all(other => other == id or spares(grid, after, other))
 }
@@ -51,9 +63,26 @@ pub proof fn neighbors_survive(grid: Grid, id: RegionId, rect: Rect, cell: Cell,
   claim if shape_of(grid, other) is :solid(_) { shape_of(after, other) is :solid(_) }
 }
 
+// A region can always shrink to one of its own cells, since that takes nothing from another.
+proof fn shrinking_is_harmless(grid: Grid, id: RegionId, kept: Cell) {
+  require grid.owner(kept) == id
+
+  spec rect = Rect.between(kept, kept)
+  claim rect.fits(grid) and is_harmless(grid, id, rect)
+
+  spec after = reshaped(grid, id, rect)
+  prove every other: RegionId {
+    if other != id { not is_harmed(grid, after, other) }
+  } by {
+    prove every cell: Cell { (after.owner(cell) == other) == (grid.owner(cell) == other) }
+    prove every whole: Rect { fills(after, other, whole) == fills(grid, other, whole) }
+  }
+}
+
 // Of the harmless rectangles, this returns the one that changes the fewest cells. A tie goes to the
 // larger one, which keeps more of what was painted.
 pub fn smallest_repair(grid: Grid, id: RegionId) -> Rect? {
+  claim if not is_left_out(grid, id) { result is not none }
   claim if result is some(best) { best.fits(grid) and is_harmless(grid, id, best) }
   claim every rect: Rect {
     if rect.fits(grid) and is_harmless(grid, id, rect) {
@@ -65,6 +94,16 @@ pub fn smallest_repair(grid: Grid, id: RegionId) -> Rect? {
   cells = grid.cells()
   largest_first = all_rects(grid).sorted_by(rect => -rect.area())
   cheapest_first = largest_first.sorted_by(rect => cost(grid, id, rect, cells))
+
+  spec kept = cells.first_where(cell => grid.owner(cell) == id)
+  prove (kept is none) == is_left_out(grid, id)
+  prove if kept is some(cell) { cheapest_first.has(Rect.between(cell, cell)) }
+  prove if kept is some(cell) {
+    if is_harmless(grid, id, Rect.between(cell, cell)) returns answer { answer }
+  } by {
+    if kept is some(cell) { shrinking_is_harmless(grid, id, cell) }
+  }
+
   cheapest_first.first_where(rect => is_harmless(grid, id, rect))
 }
 
@@ -77,8 +116,29 @@ pub fn repair_for(grid: Grid, id: RegionId) -> Repair? {
     offer.after == reshaped(grid, id, offer.rect) and fills(offer.after, id, offer.rect)
   }
 
+  // A misshapen region always gets an offer, and there's always something to say about it.
+  claim if is_misshapen(grid, id) {
+    result is some(offer) and offer.added.size + offer.erased.size > 0
+  }
+
+  // The cells that are counted and outlined are those that it really gains and loses.
+  claim if result is some(offer) {
+    every cell: Cell {
+      offer.added.has(cell) == (grid.owner(cell) != id and offer.after.owner(cell) == id)
+        and offer.erased.has(cell) == (grid.owner(cell) == id and offer.after.owner(cell) != id)
+    }
+  }
+
   rect = try smallest_repair(grid, id)
   changed = grid.cells().filter(cell => is_changed(grid, id, rect, cell))
+  prove every cell: Cell {
+    changed.has(cell) == (rect.has(cell) != (grid.owner(cell) == id))
+  }
+
+  prove if changed.is_empty() { fills(grid, id, rect) }
+  prove changed.filter(cell => rect.has(cell)).size
+      + changed.filter(cell => not rect.has(cell)).size
+    == changed.size
   Repair {
     rect,
     added: changed.filter(cell => rect.has(cell)),
@@ -98,6 +158,10 @@ pub fn Repair.summary(self) -> Text {
 }
 
 fn cost(grid: Grid, id: RegionId, rect: Rect, cells: [Cell]) -> Int {
+  claim if rect.fits(grid) and reshaped(grid, id, rect) returns after {
+    result == cells.count(cell => after.owner(cell) != grid.owner(cell))
+  }
+
   cells.count(cell => is_changed(grid, id, rect, cell))
 }
 

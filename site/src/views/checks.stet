@@ -98,9 +98,13 @@ view Misshapen(index: Size, grid: Grid, region: Region) {
     editor.change_layout(it => it.grid = repaired)
   }
 
+  <p>
+    <b>"{region.name} isn’t one solid rectangle. "</b>
+    if @offer is some(offer) { "The smallest repair {offer.summary()}." }
+  </p>
+
   mended = @offer else return
 
-  <p><b>"{region.name} isn’t one solid rectangle. "</b>"The smallest repair {mended.summary()}."</p>
   <div class="repair">
     <Thumbnail grid={grid}/>
     <Icon name={icons.arrow_right}/>
