@@ -9,6 +9,12 @@ pub data Design { regions: Regions, layouts: Layouts, narrowest: Breakpoint = 32
 pub Design is Json
 
 pub fn Design.change_layout(edit self, index: Size, make_change: fn(edit Layout)) {
+  claim @regions == old @regions and @narrowest == old @narrowest
+  claim @layouts.starts == old @layouts.starts
+  claim every other in 0..@layouts.all.size {
+    other == index or @layouts.all[other] == (old @layouts).all[other]
+  }
+
   var layout = @layouts.all[index]
   make_change(edit layout)
   @layouts.set(index, layout)
@@ -16,6 +22,12 @@ pub fn Design.change_layout(edit self, index: Size, make_change: fn(edit Layout)
 
 // Its paint goes too, or the next region to get this id would inherit that.
 pub fn Design.remove_region(edit self, id: RegionId) {
+  claim @regions.all == (old @regions).all.filter(region => region.id != id)
+  claim @layouts.starts == old @layouts.starts
+  claim every index, layout in (old @layouts).all {
+    @layouts.all[index] == Layout { ..layout, grid: layout.grid.without(id) }
+  }
+
   @regions.remove(id)
   for index in 0..@layouts.all.size {
     @change_layout(index, layout => layout.grid = layout.grid.without(id))

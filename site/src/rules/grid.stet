@@ -85,6 +85,11 @@ pub fn Grid.repainted(self, owner_of: fn(Cell) -> RegionId?) -> Grid {
 }
 
 pub fn Grid.without(self, id: RegionId) -> Grid {
+  claim result.columns == @columns and result.rows == @rows
+  claim every cell: Cell {
+    if @owner(cell) == id { result.owner(cell) is none } else { result.owner(cell) == @owner(cell) }
+  }
+
   @repainted(cell => if @owner(cell) == id { none } else { @owner(cell) })
 }
 

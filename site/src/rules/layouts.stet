@@ -62,6 +62,7 @@ pub fn Layouts.index_at(self, width: Int) -> Size {
 
 pub fn Layouts.set(edit self, index: Size, take layout: Layout) {
   require index < @all.size
+  claim @all == (old @all).with_item_at(index, old layout) and @starts == old @starts
 
   @all[index] = layout
 }
@@ -86,9 +87,22 @@ pub fn Layouts.unused_name(self) -> Text {
   "Layout {number}"
 }
 
+spec fn looks_alike(a: Layout, b: Layout) -> Bool {
+  a.grid == b.grid and a.gap == b.gap and a.margin == b.margin
+}
+
 // Starts a new layout at this width, as a copy of the one that had it.
 pub fn Layouts.split(edit self, width: Int, name: Str) {
   require @can_split(width)
+
+  spec added = (old self).index_at(width) + 1
+  claim @all.without(added) == old @all and @starts.without(added) == old @starts
+  claim @starts[added] == width and @all[added].name == name
+
+  // Until the new layout is painted, no screen looks any different.
+  claim every screen: Size {
+    looks_alike(@all[@index_at(screen)], (old @all)[(old self).index_at(screen)])
+  }
 
   index = @index_at(width)
   @all.insert(index + 1, Layout { ..@all[index], name })
@@ -98,6 +112,14 @@ pub fn Layouts.split(edit self, width: Int, name: Str) {
 // Its widths go to the layout before it, or to the one after if it was the first.
 pub fn Layouts.remove(edit self, index: Size) {
   require index < @all.size and @all.size > 1
+  claim @all == (old @all).without(index)
+
+  // Only the removed layout's own screens get a different one.
+  spec heir = if index == 0 { 1 } else { index - 1 }
+  claim every screen: Size {
+    had = (old self).index_at(screen)
+    @all[@index_at(screen)] == (old @all)[if had == index { heir } else { had }]
+  }
 
   _ = @all.remove(index)
   _ = @starts.remove(max(index, 1))
