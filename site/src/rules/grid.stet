@@ -1,6 +1,9 @@
 // The rows and columns of one layout, and the region that's painted in each cell.
 import json { Json }
+import ./shape { Rect, fills, is_left_out, is_misshapen, is_solid }
 import ./track { Track }
+
+part proofs/grid
 
 pub const max_tracks = 12
 
@@ -102,8 +105,42 @@ pub fn Grid.regions(self) -> Set<RegionId> {
   Set.of(@cells().filter_map(cell => @owner(cell)))
 }
 
+spec fn other_axis(axis: Axis) -> Axis {
+  if axis is :row { :column } else { :row }
+}
+
+// The owner of the cell at `position` along one row or column. It's none outside the grid.
+spec fn owner_along(grid: Grid, axis: Axis, track: Int, position: Int) -> RegionId? {
+  (row, column) = if axis is :row { (track, position) } else { (position, track) }
+  is_inside = 0 <= row < grid.rows.size and 0 <= column < grid.columns.size
+  if is_inside { grid.owners[row][column] } else { none }
+}
+
+// The paint is the same, except that this track's is there twice.
+spec fn is_doubled(before: Grid, after: Grid, axis: Axis, index: Size) -> Bool {
+  every track in 0..max_tracks {
+    every position in 0..max_tracks {
+      owner_along(after, axis, track, position)
+        == owner_along(before, axis, if track > index { track - 1 } else { track }, position)
+    }
+  }
+}
+
+// The paint is the same, except that this track's has gone.
+spec fn is_cut(before: Grid, after: Grid, axis: Axis, index: Size) -> Bool {
+  every track in 0..max_tracks {
+    every position in 0..max_tracks {
+      owner_along(after, axis, track, position)
+        == owner_along(before, axis, if track >= index { track + 1 } else { track }, position)
+    }
+  }
+}
+
 pub fn Grid.resize_track(edit self, axis: Axis, index: Size, track: Track) {
   require index < @tracks(axis).size
+  claim @tracks(axis) == (old self).tracks(axis).with_item_at(index, track)
+  claim @tracks(other_axis(axis)) == (old self).tracks(other_axis(axis))
+  claim @owners == old @owners
 
   match axis {
     :row => @rows[index] = track
@@ -114,6 +151,16 @@ pub fn Grid.resize_track(edit self, axis: Axis, index: Size, track: Track) {
 // The new track copies the paint as well as the size, so the regions that cross it stay whole.
 pub fn Grid.duplicate_track(edit self, axis: Axis, index: Size) {
   require index < @tracks(axis).size < max_tracks
+
+  spec before = (old self).tracks(axis)
+  claim @tracks(axis) == before[..index + 1] + before[index..]
+  claim @tracks(other_axis(axis)) == (old self).tracks(other_axis(axis))
+  claim is_doubled(old self, self, axis, index)
+  claim every id: RegionId {
+    if is_solid(old self, id) { is_solid(self, id) }
+  } by {
+    doubling_keeps_solid(old self, self, axis, index, id)
+  }
 
   match axis {
     :row => {
@@ -129,6 +176,16 @@ pub fn Grid.duplicate_track(edit self, axis: Axis, index: Size) {
 
 pub fn Grid.remove_track(edit self, axis: Axis, index: Size) {
   require index < @tracks(axis).size and @tracks(axis).size > 1
+  claim @tracks(axis) == (old self).tracks(axis).without(index)
+  claim @tracks(other_axis(axis)) == (old self).tracks(other_axis(axis))
+  claim is_cut(old self, self, axis, index)
+
+  // A solid region is never bent, though one that lay wholly in this track is now left out.
+  claim every id: RegionId {
+    if is_solid(old self, id) { not is_misshapen(self, id) }
+  } by {
+    cutting_never_bends(old self, self, axis, index, id)
+  }
 
   match axis {
     :row => {
