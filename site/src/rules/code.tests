@@ -83,4 +83,15 @@ test "the markup is in reading order" {
   ]
 }
 
+test "the reading order has no effect on where the regions go" {
+  var design = small_design()
+  design.regions.move(0, 1)
+  expect css(sheet_of(design), :window).contains(`"menu article article"`)
+}
+
+test "the whole page has a phone measure its own width" {
+  expect whole_page(sheet_of(small_design()))
+    .contains(`<meta name="viewport" content="width=device-width, initial-scale=1">`)
+}
+
 expect sheet_for(Example.tangle.design()) is none

@@ -1,6 +1,6 @@
 // A design is the whole document: what gets saved, and what Undo brings back.
 import json { Json }
-import ./grid { RegionId }
+import ./grid { Cell, RegionId }
 import ./layouts { Breakpoint, Layout, Layouts }
 import ./regions { Regions }
 
@@ -36,6 +36,14 @@ pub fn Design.remove_region(edit self, id: RegionId) {
 
 // Reading JSON tests the rules of each type. This adds that all the paint belongs to some region.
 pub fn read_design(text: Str) -> Design? {
+  claim if result is some(opened) {
+    every layout in opened.layouts.all {
+      every cell: Cell {
+        if layout.grid.owner(cell) is some(id) { opened.regions.all.any(region => region.id == id) }
+      }
+    }
+  }
+
   design = try json.try_decode<Design>(text)
   for layout in design.layouts.all {
     if layout.grid.regions().any(id => design.regions.get(id) is none) { return none }

@@ -34,3 +34,17 @@ test "widths are checked from the narrowest screen up" {
   expect summary(Design { ..tangle, narrowest: 400 }, 0)[0] == "overflow at 400–407 px"
   expect summary(Design { ..tangle, narrowest: 600 }, 0) == ["article to sidebar", "footer hidden"]
 }
+
+test "each kind of finding has its severity, and those about width have their screens" {
+  tangle = Example.tangle.design()
+  (phone, tablet) = (findings_in(tangle, 0), findings_in(tangle, 1))
+  described =
+    (phone + [tablet[0]]).map(it => "{it.severity().name} {it.screens()?.label() else "-"}")
+  expect summary(tangle, 0) == [
+    "overflow at 320–407 px",
+    "header is 180 at 320–599 px",
+    "article to sidebar",
+    "footer hidden",
+  ]
+  expect described == ["warning 320–407 px", "warning 320–599 px", "warning -", "note -", "error -"]
+}

@@ -24,9 +24,19 @@ pub fn Widths.label(self) -> Text {
   if until == @from + 1 { "{@from} px" } else { "{@from}–{until - 1} px" }
 }
 
-pub fn Widths.middle(self) -> Int { (@from + (@until else @from)) / 2 }
+pub fn Widths.middle(self) -> Int {
+  claim if @from >= 0 and @has(@from) { @has(result) }
+
+  (@from + (@until else @from)) / 2
+}
 
 pub fn Widths.nearest(self, width: Int) -> Int {
+  claim every other: Int {
+    if @has(other) {
+      @has(result) and (result - width).abs() <= (other - width).abs()
+    }
+  }
+
   max(@from, if @until is some(until) { min(width, until - 1) } else { width })
 }
 
@@ -82,6 +92,8 @@ pub fn Layouts.can_split(self, width: Int) -> Bool {
 }
 
 pub fn Layouts.unused_name(self) -> Text {
+  claim every layout in @all { layout.name != result }
+
   var number = @all.size + 1
   while @all.any(layout => layout.name == "Layout {number}") { number += 1 }
   "Layout {number}"

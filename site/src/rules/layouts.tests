@@ -15,6 +15,16 @@ expect described(three()) == ["Phone: 0–599 px", "Tablet: 600–999 px", "Desk
 expect [0, 599, 600, 999, 1000, 99_999].map(width => three().index_at(width)) == [0, 0, 1, 1, 2, 2]
 expect [0, 600, 601, 3841].map(width => three().can_split(width)) == [false, false, true, false]
 
+test "there can be six layouts, and the last can start at 3840" {
+  var layouts = three()
+  for width in [1, 3839, 3840] {
+    expect layouts.can_split(width)
+    layouts.split(width, layouts.unused_name())
+  }
+
+  expect not layouts.can_split(2000)
+}
+
 test "a breakpoint can't reach its neighbors" {
   var layouts = three()
   layouts.move_start(1, 5000)

@@ -41,3 +41,18 @@ expect read_name("a;b") fails NameError.bad_character
 expect read_name("a".repeat(20)).size == 20
 expect read_name("a".repeat(21)) fails NameError.too_long
 expect read_name("Auto") fails NameError.reserved
+
+test "no word that means something else after grid-area can be a name" {
+  word = each(
+    "span",
+    "none",
+    "default",
+    "inherit",
+    "initial",
+    "unset",
+    "revert",
+    "revert-layer",
+    "revert-rule",
+  )
+  expect read_name(word) fails NameError.reserved
+}

@@ -55,15 +55,22 @@ fn likely_tag(name: Str) -> Tag {
 }
 
 pub fn Regions.rename(edit self, id: RegionId, name: Name) {
+  claim @all
+    == (old @all).map(it => if succeeds and it.id == id { Region { ..it, name } } else { it })
+
   if @all.any(region => region.name == name and region.id != id) { fail NameError.taken }
   if @position(id) is some(at) { @all[at].name = name }
 }
 
 pub fn Regions.set_tag(edit self, id: RegionId, tag: Tag) {
+  claim @all == (old @all).map(it => if it.id == id { Region { ..it, tag } } else { it })
+
   if @position(id) is some(at) { @all[at].tag = tag }
 }
 
 pub fn Regions.set_least_width(edit self, id: RegionId, least_width: LeastWidth) {
+  claim @all == (old @all).map(it => if it.id == id { Region { ..it, least_width } } else { it })
+
   if @position(id) is some(at) { @all[at].least_width = least_width }
 }
 

@@ -12,6 +12,12 @@ test "a hole is filled, and a stray cell is dropped" {
   expect repair_a("aaa./a.a./aaaa") == "aaa./aaa./aaa."
 }
 
+test "an offer says how many cells it adds and erases" {
+  expect repair_for(grid_of("aaa/a.a/aaa"), 0)?.summary() == "adds 1 cell"
+  expect repair_for(grid_of("aa../aa../...a"), 0)?.summary() == "erases 1 cell"
+  expect repair_for(grid_of("aaa.a/a.a../aaa.a"), 0)?.summary() == "adds 1 cell and erases 2 cells"
+}
+
 test "a tie goes to the larger rectangle" { expect repair_a("a./aa") == "aa/aa" }
 
 test "a cell is taken back from a neighbor that spilled over" {
