@@ -1,9 +1,20 @@
+import json
 import test_tabs { BrowserTab, css, open_tab }
+import ../rules/examples { Example }
 import ../steps { cell, enter, pick_layout, picture, stroke }
 
 with test_tabs
 
 fn headlines(tab: BrowserTab) -> List<Text> { tab.texts(css(".finding b")) }
+
+const all_clear = "Every region is solid, wide enough and in reading order."
+
+fn open_example(title: Str) -> BrowserTab {
+  tab = open_tab("/")
+  tab.click("Examples")
+  tab.click(title)
+  tab
+}
 
 test "the first design's findings are listed, and counted on the ruler" {
   tab = open_tab("/")
@@ -14,6 +25,71 @@ test "the first design's findings are listed, and counted on the ruler" {
   ]
   expect tab.texts(css(".place")) == ["Phone", "Tablet", "Phone"]
   expect tab.texts(css(".tally")) == ["2 to review", "1 to review"]
+  expect not tab.is_visible(all_clear)
+}
+
+test "every kind of finding is worded, placed and ranked" {
+  tab = open_example("A tangle to mend")
+  expect tab.texts(css(".is-error p")) == [
+    "footer isn’t one solid rectangle. The smallest repair adds 1 cell.",
+    "menu isn’t one solid rectangle. The smallest repair erases 1 cell.",
+    "article isn’t one solid rectangle. The smallest repair adds 1 cell.",
+  ]
+
+  // The phone has 2 * 180 in columns and 3 * 16 in spacing. A tablet's share is (width - 64) / 4.
+  expect tab.texts(css(".is-warning p")) == [
+    "The grid doesn’t fit the screen at 320–407 px. Its fixed columns and spacing take 408 px.",
+    "header is too narrow at 320–599 px. It needs 240 px, and gets as little as 180 px.",
+    "sidebar is seen before article, but read after it. Tab and screen readers will jump back.",
+    "menu is too narrow at 600–703 px. It needs 160 px, and gets as little as 134 px.",
+    "article is too narrow at 600–623 px. It needs 280 px, and gets as little as 268 px.",
+    "sidebar is too narrow at 600–943 px. It needs 220 px, and gets as little as 134 px.",
+  ]
+  expect tab.texts(css(".is-note p")) == ["footer is left out of Phone. The CSS hides it there."]
+  expect tab.texts(css(".place")).join(" ")
+    == "Tablet Desktop Desktop Phone Phone Phone Tablet Tablet Tablet Phone"
+
+  // On the ruler, a layout has the color of its worst finding, and the overflow has stripes too.
+  expect tab.texts(css(".band:has(.tally.warning) b")) == ["Phone"]
+  expect tab.texts(css(".band:has(.tally.danger) b")) == ["Tablet", "Desktop"]
+  expect tab.count(css(".tight")) == 5
+}
+
+test "a long list is shown in full" {
+  var design = Example.blank.design()
+  for number in 6..=12 { _ = design.regions.add("part-{number}") }
+  for width in [1400, 1600, 1800] { design.layouts.split(width, "From {width}") }
+  tab = open_tab("/")
+  tab.store(:local, "design", json.encode(design))
+  expect headlines(tab).size == 72
+  expect headlines(tab)[71] == "part-12 is left out of From 1800."
+}
+
+test "a finding leads to its layout and its region" {
+  tab = open_tab("/")
+  tab.click(css(".is-note .place"))
+  expect tab.value("Layout name") == "Phone" and tab.value("Name") == "sidebar"
+}
+
+test "a later start is offered only if it leaves the layout some widths, and isn't the first's" {
+  tab = open_example("A tangle to mend")
+  tab.press_in("Paint sidebar", "enter")
+  enter(tab, "Min. width", "240")
+  expect headlines(tab).has("sidebar is too narrow at 600–1023 px.")
+  expect tab.texts(css(".fix"))
+    == ["Read in Phone’s order", "Start Tablet at 704 px", "Start Tablet at 624 px"]
+}
+
+test "a repair is pictured before and after, and the region in hand is the one that's outlined" {
+  tab = open_example("A tangle to mend")
+  footer_repair = ".finding:first-child .repair"
+  expect tab.count(css("{footer_repair} .thumbnail:first-of-type rect")) == 8
+  expect tab.count(css("{footer_repair} .thumbnail:last-of-type rect")) == 9
+
+  tab.press_in("Paint article", "enter")
+  expect (tab.count(css(".added")), tab.count(css(".erased"))) == (1, 0)
+  tab.press_in("Paint menu", "enter")
+  expect (tab.count(css(".added")), tab.count(css(".erased"))) == (0, 1)
 }
 
 test "the stripes on the ruler cover the widths that are too narrow" {
@@ -88,6 +164,6 @@ test "every finding can be cleared" {
     stroke(tab, cell(row + 2, 1), cell(row + 2, 2))
   }
 
-  expect tab.is_visible("Every region is solid, wide enough and in reading order.")
+  expect tab.is_visible(all_clear)
   expect tab.count(css(".tight")) == 0
 }
