@@ -1,5 +1,5 @@
 import test_tabs { css, open_tab }
-import ../steps { begin_stroke, cell, first_picture, picture, stroke }
+import ../steps { begin_stroke, cell, first_picture, pick_layout, picture, stroke }
 
 with test_tabs
 
@@ -21,6 +21,16 @@ test "a box gives back what it covered as it shrinks" {
   tab.point_at(cell(3, 3), 12.0, 12.0)
   tab.pointer_up()
   expect picture(tab) == "hhhh/maas/mahh/mfhh"
+}
+
+test "a box changes only its own cells, in the layout in view" {
+  tab = open_tab("/")
+  pick_layout(tab, "Tablet")
+  tab.click("Box")
+  stroke(tab, cell(2, 1), cell(3, 2))
+  expect picture(tab) == "hhh/hhm/hhs/fff"
+  pick_layout(tab, "Desktop")
+  expect picture(tab) == first_picture
 }
 
 test "a stroke that leaves the grid erases nothing while it's outside" {

@@ -1,5 +1,5 @@
 import test_tabs { BrowserTab, css, open_tab }
-import ../steps { cell, first_picture, picture }
+import ../steps { cell, enter, first_picture, picture }
 
 with test_tabs
 
@@ -39,6 +39,17 @@ test "a saved file opens again, more than once" {
     open_file(tab, tab.downloads()[0].body)
     expect picture(tab) == first_picture
   }
+}
+
+test "a saved file has the whole design, with its narrowest screen" {
+  tab = open_tab("/")
+  tab.click(cell(2, 1))
+  enter(tab, "Narrowest screen", "280")
+  tab.click("Save")
+  other = open_tab("/", browser: "other")
+  open_file(other, tab.downloads()[0].body)
+  expect other.value("Narrowest screen") == "280"
+  expect other.stored(:local, "design") == tab.stored(:local, "design")
 }
 
 test "a file that isn't a design changes nothing" {

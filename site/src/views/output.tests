@@ -1,5 +1,5 @@
 import test_tabs { BrowserTab, css, open_tab }
-import ../steps { cell, enter, pick_layout, stroke }
+import ../steps { begin_stroke, cell, enter, pick_layout, stroke }
 
 with test_tabs
 
@@ -64,4 +64,12 @@ test "there's no code while a region is misshapen, and a repair brings it back" 
   tab.click("Repair article")
   expect tab.has_text(css(".listing"), "display")
   expect downloaded(tab) == before
+}
+
+test "the code is held back as soon as a stroke bends a region" {
+  tab = open_tab("/")
+  begin_stroke(tab, cell(2, 1), cell(2, 2))
+  expect tab.is_disabled("Download")
+  tab.point_at(cell(2, 4), 12.0, 12.0)
+  expect tab.is_enabled("Download")
 }

@@ -1,5 +1,5 @@
 import test_tabs { BrowserTab, css, open_tab, role }
-import ../steps { cell, picture }
+import ../steps { cell, enter, pick_layout, picture }
 
 with test_tabs
 
@@ -55,6 +55,22 @@ test "moving a region renumbers the list and the canvas" {
   for key in ["space", "down", "down", "space"] { tab.press(key) }
   expect swatches(tab) == "1 menu, 2 article, 3 header, 4 sidebar, 5 footer"
   expect tab.texts(css(".label")).join(", ") == swatches(tab)
+}
+
+test "a hidden region leaves a gap in the canvas's numbers" {
+  tab = open_tab("/")
+  pick_layout(tab, "Phone")
+  expect tab.texts(css(".label")) == ["1 header", "2 menu", "3 article", "5 footer"]
+}
+
+test "it's the region in hand that's renamed or removed" {
+  tab = open_tab("/")
+  tab.click("Paint sidebar")
+  enter(tab, "Name", "related")
+  expect swatches(tab) == "1 header, 2 menu, 3 article, 4 related, 5 footer"
+  tab.press_in("Remove region", "enter")
+  expect swatches(tab) == "1 header, 2 menu, 3 article, 4 footer"
+  expect picture(tab) == "hhhh/maa./maa./mfff"
 }
 
 test "a double click removes only one region" {

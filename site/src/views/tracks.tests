@@ -1,5 +1,5 @@
 import test_tabs { css, open_tab }
-import ../steps { enter, picture }
+import ../steps { enter, first_picture, pick_layout, picture }
 
 with test_tabs
 
@@ -42,6 +42,32 @@ test "regions stretch over a new track, and shrink with a removed one" {
   tab.click("Column 5: 280px")
   tab.click("Remove")
   expect picture(tab) == "hhhh/mmaa/mmaa/mmff/mmff"
+}
+
+test "the chosen row is duplicated, and only in the layout in view" {
+  tab = open_tab("/")
+  pick_layout(tab, "Tablet")
+  tab.click("Row 3: 1fr")
+  tab.click("Duplicate")
+  expect picture(tab) == "hhh/mmm/aas/aas/fff"
+  pick_layout(tab, "Desktop")
+  expect picture(tab) == first_picture
+}
+
+test "resizing the same column in two layouts is two steps for Undo" {
+  tab = open_tab("/")
+  for name in ["Phone", "Tablet"] {
+    pick_layout(tab, name)
+    tab.click("Column 2: 1fr")
+    enter(tab, "Shares", "5")
+    tab.press("escape")
+  }
+
+  expect tab.texts(css(".along-column .track")) == ["1fr", "5fr", "1fr"]
+  tab.click("Undo")
+  expect tab.texts(css(".along-column .track")) == ["1fr", "1fr", "1fr"]
+  pick_layout(tab, "Phone")
+  expect tab.texts(css(".along-column .track")) == ["1fr", "5fr"]
 }
 
 test "a grid has from one to twelve tracks each way" {
