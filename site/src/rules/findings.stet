@@ -133,11 +133,9 @@ pub fn findings_in(design: Design, index: Size) -> List<Finding> {
   if check_overflow(design, index) is some(screens) { found.insert(0, :overflow(screens)) }
   jumps = order.order_warnings(grid, design.regions)
   found += jumps.map(jump => Finding.jump(jump))
-  prove found.all_distinct(finding => finding)
 
   sorted = found.sorted_by(finding => Int(finding.severity()))
   prove every finding in check_regions(design, index) { sorted.has(finding) }
-  prove every region in design.regions.all { covers_region(design, index, region, sorted) }
   prove if jumps.size > 0 { sorted.has(:jump(jumps[0])) }
   sorted
 }

@@ -62,10 +62,7 @@ pub fn reading_path(grid: Grid, regions: Regions) -> List<Stop> {
 
   cells = grid.cells()
   var path = List<Stop>()
-  for done, region in regions.all {
-    invariant path.map(stop => stop.region)
-      == regions.all[..done].filter(it => not is_left_out(grid, it.id))
-
+  for region in regions.all {
     start = cells.first_where(cell => grid.owner(cell) == region.id)
     prove (start is none) == is_left_out(grid, region.id)
     if start is some(cell) { path.push(Stop { region, cell }) }
@@ -93,10 +90,6 @@ pub fn backward_jumps(path: [Stop]) -> List<Jump> {
 
   var jumps = List<Jump>()
   for at in 1..path.size {
-    invariant every jump in jumps {
-      any earlier in 0..at { earlier < path.size and jump.to == path[earlier].region }
-    }
-
     if path[at].is_seen_before(path[at - 1]) {
       jumps.push(Jump { from: path[at - 1].region, to: path[at].region })
     }

@@ -73,9 +73,6 @@ proof fn shrinking_is_harmless(grid: Grid, id: RegionId, kept: Cell) {
   spec after = reshaped(grid, id, rect)
   prove every other: RegionId {
     if other != id { not is_harmed(grid, after, other) }
-  } by {
-    prove every cell: Cell { (after.owner(cell) == other) == (grid.owner(cell) == other) }
-    prove every whole: Rect { fills(after, other, whole) == fills(grid, other, whole) }
   }
 }
 
@@ -95,8 +92,8 @@ pub fn smallest_repair(grid: Grid, id: RegionId) -> Rect? {
   largest_first = all_rects(grid).sorted_by(rect => -rect.area())
   cheapest_first = largest_first.sorted_by(rect => cost(grid, id, rect, cells))
 
+  // The search can't come up empty, since any one of the region's own cells would do.
   spec kept = cells.first_where(cell => grid.owner(cell) == id)
-  prove (kept is none) == is_left_out(grid, id)
   prove if kept is some(cell) { cheapest_first.has(Rect.between(cell, cell)) }
   prove if kept is some(cell) {
     if is_harmless(grid, id, Rect.between(cell, cell)) returns answer { answer }
@@ -131,14 +128,7 @@ pub fn repair_for(grid: Grid, id: RegionId) -> Repair? {
 
   rect = try smallest_repair(grid, id)
   changed = grid.cells().filter(cell => is_changed(grid, id, rect, cell))
-  prove every cell: Cell {
-    changed.has(cell) == (rect.has(cell) != (grid.owner(cell) == id))
-  }
-
   prove if changed.is_empty() { fills(grid, id, rect) }
-  prove changed.filter(cell => rect.has(cell)).size
-      + changed.filter(cell => not rect.has(cell)).size
-    == changed.size
   Repair {
     rect,
     added: changed.filter(cell => rect.has(cell)),

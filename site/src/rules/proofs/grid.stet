@@ -1,4 +1,4 @@
-// Why adding or removing a track never bends a region. Each lemma names the region's new rectangle.
+// Why duplicating or removing a track never bends a region. Each proof names its new rectangle.
 part of grid
 
 proof fn doubling_keeps_solid(before: Grid, after: Grid, axis: Axis, index: Size, id: RegionId) {
