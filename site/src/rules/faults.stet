@@ -2,7 +2,7 @@
 // this, so it's written from the paint and the tracks, and calls none of the checks.
 import ./design { Design }
 import ./findings { Finding, Squeeze }
-import ./order { goes_backward, is_in_order }
+import ./order { Jump, goes_backward, is_backward_step, is_in_order }
 import ./regions { Region }
 import ./shape { Rect, fills, is_left_out, is_misshapen }
 import ./sizing { gets_less, overflows }
@@ -55,6 +55,9 @@ pub spec fn misses_nothing(design: Design, index: Size, found: [Finding]) -> Boo
   (layout, regions) = (design.layouts.all[index], design.regions.all)
   every region in regions { covers_region(design, index, region, found) }
     and (is_in_order(layout.grid, regions) or found.any(it => it is :jump(_)))
+    and every jump: Jump {
+      if is_backward_step(layout.grid, regions, jump) { found.has(:jump(jump)) }
+    }
     and every screen: Int {
       if is_checked(design, index, screen) and overflows(layout, screen) {
         found.any(it => it is :overflow(_))

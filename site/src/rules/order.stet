@@ -39,9 +39,20 @@ pub spec fn goes_backward(grid: Grid, regions: [Region], jump: Jump) -> Bool {
   }
 }
 
+// Of the regions that the grid shows, `to` is read straight after `from`, but is seen before it.
+pub spec fn is_backward_step(grid: Grid, regions: [Region], jump: Jump) -> Bool {
+  shown = regions.filter(region => not is_left_out(grid, region.id))
+  is_ahead(grid, jump.to.id, jump.from.id)
+    and any at in 1..shown.size { shown[at - 1] == jump.from and shown[at] == jump.to }
+}
+
 pub fn order_warnings(grid: Grid, regions: Regions) -> List<Jump> {
   claim result.is_empty() == is_in_order(grid, regions.all)
   claim every jump in result { goes_backward(grid, regions.all, jump) }
+  claim every jump: Jump {
+    result.has(jump) == is_backward_step(grid, regions.all, jump)
+  }
+
   claim result.all_distinct(jump => jump)
 
   backward_jumps(reading_path(grid, regions))
