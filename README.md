@@ -23,15 +23,31 @@ every kind of finding.
 
 | Rule | Proved, for every design | Only tested |
 |-|-|-|
-| Style rules are produced only when every region is one solid rectangle. | There's a style sheet exactly when no region is misshapen in any layout. A region is called solid exactly when it has every cell of a rectangle and no other. | Writing that sheet out as CSS. |
-| Each screen width belongs to exactly one layout. | Each whole width from 0 up is in one layout, whatever is split, moved or removed. It gets that layout's part of the sheet, and no other. | The media queries' text. They're written as ranges, so fractional widths have no gap either. |
-| A region that's left out of a layout is reported, and explicitly hidden there. | It's among that layout's findings. The sheet hides exactly the regions that have no cell there. | The list on the page, and the `display: none`. |
-| The repair that's offered is the smallest. | It leaves the region solid, and neither wipes out another region nor bends a solid one. No other such rectangle changes fewer cells. | That there always is one, and how ties are settled. |
-| The widths at which a region is too narrow are found. | Given a region's fixed pixels and shares, the range that's found has all the checked whole widths at which it's too narrow, and no others. | Adding those up from the columns, which is compared with Chromium's layout. Choosing the widths to check, and finding a grid that overflows. |
-| There's a warning when visual order departs from reading order. | Given where each region starts, there's a warning exactly when some two are seen out of order. | Finding where each starts, and which two the warning names. |
+| Style rules are produced only when every region is one solid rectangle. | There's a style sheet exactly when no region is misshapen in any layout, which is exactly when no error is listed. A region is called solid exactly when it has every cell of a rectangle and no other. | Writing that sheet out as CSS. |
+| Each screen width belongs to exactly one layout. | Each whole width from 0 up is in one layout, whatever is split, moved or removed. It gets that layout's part of the sheet, and no other. | The media queries, and that fractional widths have no gap either. |
+| A region that's left out of a layout is reported, and explicitly hidden there. | It's listed as left out, and the sheet hides it, exactly when it has no cell there. | The `display: none`. |
+| A misshapen region is offered the smallest repair. | It's listed, and always has a repair. That leaves it solid, and neither wipes out another region nor bends a solid one. No other such rectangle changes fewer cells. The cells that it's said to add and erase are those that it does. | How ties are settled. |
+| The widths at which a region is too narrow are found. | Measured from the layout's own columns, gaps and margins, a solid region is listed exactly when it's too narrow at some checked whole width. The range has all those widths and no others, and the width quoted is the region's at the first of them, rounded down. A grid that overflows is listed in the same way. | That a browser sizes columns as the claims do. |
+| There's a warning when visual order departs from reading order. | There's one exactly when some two painted regions are seen out of order. Each step of the reading order that goes backward has its own, and every warning names two regions that really are out of order. | Making the reading order follow a layout. |
+| The list of checks can be trusted. | It has each of the findings above, under the right layout. It has none that's false and none twice, and the most serious come first. | Which are warnings and which are notes, their wording, and their buttons. |
+| Splitting or removing a layout leaves the others alone. | The others keep their paint, tracks, spacing and names. After a split no screen looks any different, and after a removal only the removed layout's screens do. | That the page passes the layout that was chosen. |
+| Changing a track never bends a solid region. | Resizing changes no paint. Duplicating repeats that track's paint, removing drops it, and the rest is kept. A solid region stays solid, or is left out if it lay wholly in the removed track. | That the page passes the track that was chosen. |
 
-It's also proved that no two regions share a name. All that's drawn or pressed is only tested, as
-are Undo, saving and opening files.
+It's also proved that no two regions share a name, that changing one region's settings changes no
+other's, that removing a region erases its paint and nobody else's, and that all the paint in a file
+that's opened belongs to some region.
+
+**Where the proofs stop.** They cover site/src/rules, up to the list of findings and the sheet, and
+say nothing of a call that panics. All that's drawn or pressed is only tested, as are Undo, saving,
+and that a good file opens again.
+
+**The downloaded code** is tested by site/test/exported_page.mjs. It has Chromium lay out the CSS and
+the whole page of four designs, on both sides of each breakpoint and half a pixel below it. Each
+painted region has to be in its place and at its size, and each left-out one hidden.
+
+**Checked as it runs.** A design that's read from a file or from the browser is refused if it breaks
+a rule of its types, such as having its breakpoints out of order. An edit checks that its track or
+layout exists.
 
 ## Where the brief was silent
 
@@ -40,15 +56,17 @@ are Undo, saving and opening files.
 - Regions are seen in the order of their top left cells, row by row and from the left. A design that
   is meant to be read down each column, or from the right, gets warnings.
 - Each region has a minimum width. Widths are checked from 320 px up unless you change that, and a
-  misshapen region's are checked once it's solid. A scrollbar's width isn't allowed for.
+  misshapen region's are checked once it's solid. A scrollbar's width isn't allowed for, and nor is
+  a margin on the body, which only the whole page clears.
 - Only a misshapen region holds back the CSS. It holds back the preview too, which runs the same
   rules with container queries in place of media queries.
 - A design has up to 12 regions and 6 layouts, and a grid has up to 12 rows and 12 columns.
 
 ## The code
 
-site/src/rules has the rules and their claims, with no vars or views. site/src/state has the open
-design and the gestures, and site/src/views draws them.
+site/src/rules has the rules and their claims, with no vars or views. There, faults.stet says what
+the findings have to be. site/src/state has the open design and the gestures, and site/src/views
+draws them. `stet test --scripts` also runs the script in site/test, which needs node and Chromium.
 
 The page uses Stet's look, sortable, code_view, undo, the divider from panes, uploads, icons, tabs,
 menus, dialog, toasts, tooltips and shortcuts. It leaves these parts, which might seem to fit:
