@@ -106,7 +106,7 @@ await withTab(process.env.SITE, async (tab, painter) => {
     await tab.visit(painter);
     const files = await tab.run(downloadAll);
 
-    const pasted = `<!doctype html><style>body { margin: 0 } ${files.CSS}</style>${files.HTML}`;
+    const pasted = `<!doctype html><style>${files.CSS}</style>${files.HTML}`;
     await checkPage(tab, design, { title: `The CSS for ${name}`, html: pasted, padding: 0 });
     const whole = files["Whole page"];
     await checkPage(tab, design, { title: `The whole page for ${name}`, html: whole, padding: 8 });
