@@ -71,19 +71,17 @@ function paintedBox({ layouts }, id, screen) {
   return { x, y, width, height };
 }
 
-// No box can be smaller than its own padding.
-function checkBox(box, painted, padding, where) {
+function checkBox(box, painted, where) {
   assert.equal(box ? "shown" : "hidden", painted ? "shown" : "hidden", `${where}: shown or hidden`);
   if (!painted) return;
 
-  const [width, height] = [painted.width, painted.height].map((it) => Math.max(it, 2 * padding));
-  for (const [side, wanted] of Object.entries({ ...painted, width, height })) {
+  for (const [side, wanted] of Object.entries(painted)) {
     const complaint = `${where}: ${side} is ${box[side]}, and should be ${wanted}`;
     assert.ok(Math.abs(box[side] - wanted) <= rounding, complaint);
   }
 }
 
-async function checkPage(tab, design, { title, html, padding }) {
+async function checkPage(tab, design, title, html) {
   const around = (start) => [start - 1, start - 0.5, start, start + 1];
   const screens = [320, 4200, ...design.layouts.starts.flatMap(around)].filter((it) => it > 0);
   await tab.visit("about:blank");
@@ -94,7 +92,7 @@ async function checkPage(tab, design, { title, html, padding }) {
     assert.deepEqual(measured[at].map((it) => it.name), regions.map((it) => it.name));
     for (const [position, { id, name }] of regions.entries()) {
       const where = `${title}, ${name} at ${screen} px`;
-      checkBox(measured[at][position].box, paintedBox(design, id, screen), padding, where);
+      checkBox(measured[at][position].box, paintedBox(design, id, screen), where);
     }
   }
 }
@@ -106,9 +104,9 @@ await withTab(process.env.SITE, async (tab, painter) => {
     await tab.visit(painter);
     const files = await tab.run(downloadAll);
 
+    // Nothing is added to the files, so that they have to be right by themselves.
     const pasted = `<!doctype html><style>${files.CSS}</style>${files.HTML}`;
-    await checkPage(tab, design, { title: `The CSS for ${name}`, html: pasted, padding: 0 });
-    const whole = files["Whole page"];
-    await checkPage(tab, design, { title: `The whole page for ${name}`, html: whole, padding: 8 });
+    await checkPage(tab, design, `The CSS for ${name}`, pasted);
+    await checkPage(tab, design, `The whole page for ${name}`, files["Whole page"]);
   }
 });

@@ -29,6 +29,27 @@ const tags = ["header", "nav", "main", "article", "section", "figure", "aside", 
 const twelve = (make) => Array.from({ length: 12 }, (_, index) => make(index));
 const diagonal = twelve((row) => twelve((at) => (at === row ? "abcdefghijkl"[at] : ".")).join(""));
 
+// Any elements, tracks and spacing. Each region has a row to itself, or is left out.
+function drawnDesign(seed) {
+  const below = (count) => (seed = (seed * 48271) % 2147483647) % count;
+  const oneOf = (choices) => choices[below(choices.length)];
+  const track = () => oneOf([px(1), px(10), px(90), px(333), fr(1), fr(1), fr(2), fr(3)]);
+  const parts = [..."abcdef"].map((name) => [name, oneOf(tags), 0]);
+
+  function drawnLayout() {
+    const columns = Array.from({ length: 1 + below(12) }, track);
+    const lines = parts.map(([name]) => {
+      const left = below(columns.length);
+      const painted = name.repeat(below(columns.length - left + 1));
+      return (".".repeat(left) + painted).padEnd(columns.length, ".");
+    });
+    return layout("Drawn", columns, parts.map(track), lines.join("/"), below(30), below(30));
+  }
+
+  const starts = [0, 1 + below(800), 801 + below(3040)];
+  return design(parts, Object.fromEntries(starts.map((start) => [start, drawnLayout()])));
+}
+
 export const designs = {
   "an article": design(article, {
     0: layout("Phone", [fr(1)], [px(72), fr(1), px(64), px(72)], "a/c/b/e", 8, 16),
@@ -61,4 +82,6 @@ export const designs = {
   ),
 
   "one layout": design(article, { 0: layout("Only", [px(200), fr(1)], [fr(1)], "bc", 10, 30) }),
+
+  ...Object.fromEntries(twelve((at) => [`drawn design ${at + 1}`, drawnDesign(at + 1)])),
 };
