@@ -42,7 +42,7 @@ say nothing of a call that panics. All that's drawn or pressed is only tested, a
 and that a good file opens again.
 
 **The downloaded code** is tested by site/test/exported_page.mjs. It has Chromium lay out the CSS and
-the whole page of four designs, on both sides of each breakpoint and half a pixel below it. Each
+the whole page of 16 designs, on both sides of each breakpoint and half a pixel below it. Each
 painted region has to be in its place and at its size, and each left-out one hidden.
 
 **Checked as it runs.** A design that's read from a file or from the browser is refused if it breaks
@@ -56,8 +56,8 @@ layout exists.
 - Regions are seen in the order of their top left cells, row by row and from the left. A design that
   is meant to be read down each column, or from the right, gets warnings.
 - Each region has a minimum width. Widths are checked from 320 px up unless you change that, and a
-  misshapen region's are checked once it's solid. A scrollbar's width isn't allowed for, and nor is
-  a margin on the body, which only the whole page clears.
+  misshapen region's are checked once it's solid. A scrollbar's width isn't allowed for. The CSS
+  clears the body's margin, since the widths are for a grid that fills the window.
 - Only a misshapen region holds back the CSS. It holds back the preview too, which runs the same
   rules with container queries in place of media queries.
 - A design has up to 12 regions and 6 layouts, and a grid has up to 12 rows and 12 columns.

@@ -21,7 +21,9 @@ pub fn css(sheet: Sheet, target: Target) -> Text {
   ]
   areas = sheet.regions.map(area_css)
 
-  var parts: List<Text> = [page.join("\n")]
+  // The widths are checked for a grid that reaches both edges of the window.
+  var parts: List<Text> = if target is :window { [`body { margin: 0; }`] } else { [] }
+  parts.push(page.join("\n"))
   if not areas.is_empty() { parts.push(areas.join("\n")) }
   parts += sheet.blocks.map(block => block_css(block, sheet.regions, target))
   parts.join("\n\n") + "\n"
@@ -95,6 +97,7 @@ pub fn markup(sheet: Sheet) -> Text {
 }
 
 // A page that works by itself. Its regions are tinted so that they show before they have content.
+// They have no padding, which would make a thin one spill out of its tracks.
 pub fn whole_page(sheet: Sheet) -> Text {
   """
     <!doctype html>
@@ -103,8 +106,8 @@ pub fn whole_page(sheet: Sheet) -> Text {
     <meta name="viewport" content="width=device-width, initial-scale=1">
     <title>Layout</title>
     <style>
-    body \{ margin: 0; font-family: system-ui, sans-serif; }
-    .page > * \{ background: #ece9f8; padding: 8px; }
+    body \{ font-family: system-ui, sans-serif; }
+    .page > * \{ background: #ece9f8; text-indent: 8px; line-height: 2; }
 
     {css(sheet, :window)}</style>
     {markup(sheet)}</html>

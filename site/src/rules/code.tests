@@ -23,6 +23,8 @@ fn sheet_of(design: Design) -> Sheet { sheet_for(design) else panic("every regio
 
 test "the rules place each region, and hide the one that's left out" {
   expect css(sheet_of(small_design()), :window).lines() == [
+    `body { margin: 0; }`,
+    "",
     `.page {`,
     `  display: grid;`,
     `  box-sizing: border-box;`,
@@ -70,7 +72,7 @@ test "a middle layout is bounded on both sides" {
     .contains("@media (600px <= width < 1024px)")
 }
 
-expect [0, 1].map(index => lines_of_block(sheet_of(small_design()), index)) == [(10, 21), (23, 34)]
+expect [0, 1].map(index => lines_of_block(sheet_of(small_design()), index)) == [(12, 23), (25, 36)]
 
 test "the markup is in reading order" {
   var design = small_design()
