@@ -73,3 +73,10 @@ test "the keys paint too" {
   for key in ["left", "down", "space", "shift+right", "down", "right", "enter"] { tab.press(key) }
   expect picture(tab) == "hhhh/hhas/mahs/mfff"
 }
+
+test "a stroke is kept when it begins with a name still being typed" {
+  tab = open_tab("/")
+  tab.type("Name", "top")
+  stroke(tab, cell(2, 1), cell(2, 4))
+  expect picture(tab) == "tttt/tttt/maas/mfff"
+}
