@@ -1,7 +1,9 @@
+import browser
 import widgets/toasts
 import widgets/tooltips
 import ./state/commands
 import ./state/editor
+import ./state/typing
 import ./views/checks { Checks }
 import ./views/easel { Easel }
 import ./views/output { Output }
@@ -11,7 +13,7 @@ import ./views/ruler { Ruler }
 import ./views/top_bar { TopBar }
 
 view Page() {
-  <div class="app" on.keydown={commands.press(event)}>
+  <div class="app" on.mount={typing.finish_before_drags(element)} on.keydown={commands.press(event)}>
     <TopBar/>
     if editor.is_unreadable {
       <p class="alert warning">

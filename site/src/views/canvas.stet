@@ -3,6 +3,7 @@ import ../rules/geometry { edges_of, track_at }
 import ../rules/grid { Cell }
 import ../state/editor
 import ../state/painter
+import ../state/typing
 import ./colors { hue_of }
 import ./labels { RegionLabels }
 import ./repair_outline { RepairOutline }
@@ -28,6 +29,11 @@ fn cell_under(event: PointerEvent) -> Cell {
   }
 }
 
+fn press(event: PointerEvent) {
+  if event.button != 0 or typing.has_changed_layout { return }
+  painter.press(event.id, cell_under(event))
+}
+
 fn move_cursor(event: KeyEvent) {
   next = match event.key {
     "ArrowUp" => @cursor.moved(-1, 0)
@@ -51,7 +57,8 @@ pub view Canvas() {
     style.--hue={hue_of(painter.region?.id else 0)}
     role="group"
     aria-label="Grid to paint"
-    on.pointerdown={if event.button == 0 { painter.press(event.id, cell_under(event)) }}
+    data-drags=""
+    on.pointerdown={press(event)}
     on.pointermove={painter.move(event.id, cell_under(event))}
     on.pointerup={painter.release(event.id)}
     on.pointercancel={painter.cancel()}

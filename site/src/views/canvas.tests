@@ -80,3 +80,10 @@ test "a stroke is kept when it begins with a name still being typed" {
   stroke(tab, cell(2, 1), cell(2, 4))
   expect picture(tab) == "tttt/tttt/maas/mfff"
 }
+
+test "a press doesn't paint the layout that a typed width then brings up" {
+  tab = open_tab("/")
+  tab.type("Screen width", "400")
+  tab.click(cell(2, 1))
+  expect picture(tab) == "hh/aa/mm/ff" and tab.is_disabled("Undo")
+}

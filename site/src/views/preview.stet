@@ -91,6 +91,7 @@ view Handle() {
 
   <Divider
     class="handle"
+    data-drags=""
     label="Edge of the preview"
     size={editor.width}
     least={0}

@@ -39,7 +39,7 @@ pub view Ruler() {
         </button>
       }
     </div>
-    <div id="ruler">
+    <div id="ruler" data-drags="">
       <div class="bands">
         for index in 0..editor.layouts.all.size {
           if index > 0 { <Breakpoint index={index}/> }
