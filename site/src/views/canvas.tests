@@ -67,6 +67,15 @@ test "a second finger doesn't join a stroke" {
   expect picture(tab) == "hhhh/hhas/maas/mfff"
 }
 
+test "a stroke survives a palm that the device rejects" {
+  tab = open_tab("/")
+  begin_stroke(tab, cell(2, 1), cell(2, 4))
+  tab.finger_down(cell(4, 4), 12.0, 12.0)
+  tab.cancel_touch()
+  tab.pointer_up()
+  expect picture(tab) == "hhhh/hhhh/maas/mfff"
+}
+
 test "the keys paint too" {
   tab = open_tab("/")
   tab.focus(cell(1, 1))
