@@ -15,6 +15,11 @@ table Draggable | selector: Str                                     | across: F6
 }
 
 fn drag_with(tab: BrowserTab, pointer: Pointer, part: Draggable) {
+  hold_and_move(tab, pointer, part)
+  if pointer is :mouse { tab.pointer_up() } else { tab.finger_up() }
+}
+
+fn hold_and_move(tab: BrowserTab, pointer: Pointer, part: Draggable) {
   box = tab.bounding_box(css(part.selector))
   (page, x, y) = (css("html"), box.x + box.width / 2.0, box.y + box.height / 2.0)
   match pointer {
@@ -22,12 +27,10 @@ fn drag_with(tab: BrowserTab, pointer: Pointer, part: Draggable) {
       tab.point_at(page, x, y)
       tab.pointer_down()
       tab.point_at(page, x + part.across, y + part.down)
-      tab.pointer_up()
     }
     :finger => {
       tab.finger_down(page, x, y)
       tab.finger_move(page, x + part.across, y + part.down)
-      tab.finger_up()
     }
   }
 }
@@ -59,5 +62,24 @@ test "leaving a field for any drag comes to the same as pressing Enter first" {
     tab.type(field, text)
     drag_with(tab, pointer, part)
     expect (field, take_outcome(tab)) == (field, wanted)
+  }
+}
+
+test "a drag that changes the design is neither lost nor added to by a stray touch" {
+  set_time_limit(3m)
+  part = each(Draggable.canvas, Draggable.breakpoint)
+  touched = css(each("#cell-3-3", "[aria-label='Start of Desktop']"))
+  tab = open_tab("/")
+  drag_with(tab, :mouse, part)
+  wanted = take_outcome(tab)
+  expect wanted.0 is not none
+
+  for is_rejected in [false, true] {
+    hold_and_move(tab, :mouse, part)
+    tab.finger_down(touched, 9.0, 12.0)
+    tab.finger_move(touched, 40.0, 12.0)
+    if is_rejected { tab.cancel_touch() } else { tab.finger_up() }
+    tab.pointer_up()
+    expect take_outcome(tab) == wanted
   }
 }
