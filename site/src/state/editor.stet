@@ -9,6 +9,11 @@ import ../rules/sheet { sheet_for }
 // Undo brings back the width too, so that it shows the layout that it changes.
 data Step { design: Design, width: Size }
 
+// A drag belongs to whatever began it, so a stray touch can't steer it or end it.
+pub type Dragger = stroke(pointer: Int) | breakpoint(index: Size)
+
+data Drag { dragger: Dragger, draft: Design }
+
 live store = storage.slot(
   "design",
   Example.magazine.design(),
@@ -21,21 +26,21 @@ var history = undo.History<Step>.new()
 // The setting that the latest step adjusted, if that's what it did.
 var last_adjusted: Text? = none
 
-// What a drag has made of the design so far. It's shown, but isn't saved until the drag ends.
-var draft: Design? = none
+// Its draft is shown, but isn't saved until it ends.
+var held: Drag? = none
 
 // The screen width that's being looked at. It decides which layout is being painted.
 pub var width: Size = 1280
 
 pub live saved = @store.value
-pub live shown = @draft else @saved
+pub live shown = @held?.draft else @saved
 pub live regions = @shown.regions
 pub live layouts = @shown.layouts
 pub live index = @layouts.index_at(@width)
 pub live layout = @layouts.all[@index]
 pub live grid = @layout.grid
 pub live styles = sheet_for(@shown)
-pub live is_dragging = @draft is not none
+pub live is_dragging = @held is not none
 pub live is_unreadable = @store.is_unreadable
 pub live can_undo = @history.can_undo()
 pub live can_redo = @history.can_redo()
@@ -58,16 +63,23 @@ pub fn adjust_layout(setting: Text, make_change: fn(edit Layout)) {
   save(next, adjusted: setting)
 }
 
-pub fn begin_drag() { @draft = @saved }
-
-// This does nothing if the drag has been called off.
-pub fn drag(make_change: fn(edit Design)) {
-  if edit @draft is some(draft) { make_change(edit draft) }
+// Returns false if another drag is under way.
+pub fn begin_drag(dragger: Dragger) -> Bool {
+  if @held is some(held) and held.dragger != dragger { return false }
+  @held = Drag { dragger, draft: @saved }
+  true
 }
 
-pub fn end_drag() { save(@draft.take() else return) }
+// This does nothing if the drag was refused, or has been called off.
+pub fn drag(dragger: Dragger, make_change: fn(edit Design)) {
+  if edit @held is some(held) and held.dragger == dragger { make_change(edit held.draft) }
+}
 
-pub fn cancel_drag() { @draft = none }
+pub fn end_drag(dragger: Dragger) {
+  if @held?.dragger == dragger { save(copy @shown) }
+}
+
+pub fn cancel_drag() { @held = none }
 
 fn save(next: Design, adjusted: Text? = none) {
   cancel_drag()

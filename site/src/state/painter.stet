@@ -10,7 +10,6 @@ pub table Tool | label: Str | hint: Str {
   eraser       | "Eraser"   | "Empties the cells that you cross"
 }
 
-// A stroke belongs to the pointer that began it, so a second finger can't steer or end it.
 data Stroke { pointer: Int, first: Cell, last: Cell }
 
 pub var tool = Tool.brush
@@ -43,8 +42,7 @@ pub fn dab(cell: Cell) {
 }
 
 pub fn press(pointer: Int, cell: Cell) {
-  if editor.is_dragging and @stroke is some(stroke) and stroke.pointer != pointer { return }
-  editor.begin_drag()
+  if not editor.begin_drag(:stroke(pointer)) { return }
   extend(Stroke { pointer, first: cell, last: cell }, cell)
 }
 
@@ -56,7 +54,11 @@ pub fn move(pointer: Int, cell: Cell) {
 pub fn release(pointer: Int) {
   if @stroke?.pointer != pointer { return }
   @stroke = none
-  editor.end_drag()
+  editor.end_drag(:stroke(pointer))
+}
+
+pub fn interrupt(pointer: Int) {
+  if @stroke?.pointer == pointer { cancel() }
 }
 
 pub fn cancel() {
@@ -75,6 +77,6 @@ fn extend(so_far: Stroke, to: Cell) {
     for cell in cells_along(so_far.last, to) { painted.paint(cell, owner) }
   }
 
-  editor.drag(it => it.change_layout(index, layout => layout.grid = painted))
+  editor.drag(:stroke(so_far.pointer), it => it.change_layout(index, layout => layout.grid = painted))
   @stroke = Stroke { ..so_far, last: to }
 }

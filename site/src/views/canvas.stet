@@ -61,7 +61,7 @@ pub view Canvas() {
     on.pointerdown={press(event)}
     on.pointermove={painter.move(event.id, cell_under(event))}
     on.pointerup={painter.release(event.id)}
-    on.pointercancel={painter.cancel()}
+    on.pointercancel={painter.interrupt(event.id)}
     on.keydown={move_cursor(event)}
   >
     for cell in editor.grid.cells() key (cell.row, cell.column) { <CellButton cell={cell}/> }

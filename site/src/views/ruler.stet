@@ -95,15 +95,14 @@ view Breakpoint(index: Size) {
   var grabbed_at = 0
 
   fn grab() {
-    editor.begin_drag()
-    @grabbed_at = @start
+    if editor.begin_drag(:breakpoint(index)) { @grabbed_at = @start }
   }
 
   fn move(distance: Int) {
     ruler = page.rect("#ruler") else return
     moved = F64(distance * screens.extent) / ruler.width
     wanted = @grabbed_at + moved.round().to_int_clamped(-max_breakpoint, max_breakpoint)
-    editor.drag(it => it.layouts.move_start(index, wanted))
+    editor.drag(:breakpoint(index), it => it.layouts.move_start(index, wanted))
   }
 
   <Divider
@@ -116,6 +115,6 @@ view Breakpoint(index: Size) {
     step={4}
     on.grab={grab()}
     on.move={move(value)}
-    on.release={editor.end_drag()}
+    on.release={editor.end_drag(:breakpoint(index))}
   />
 }
