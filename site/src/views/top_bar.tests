@@ -1,4 +1,6 @@
+import json
 import test_tabs { open_tab }
+import ../rules/examples { Example }
 import ../steps { begin_stroke, cell, first_picture, picture, stroke }
 
 with test_tabs
@@ -32,6 +34,16 @@ test "two tabs share a design, and neither erases the other's work" {
   first.pointer_up()
   expect picture(first) == "hhhh/haas/maas/mffh" and picture(second) == picture(first)
   expect first.is_disabled("Undo")
+}
+
+test "a tab that slept through another's work doesn't erase it" {
+  tab = open_tab("/")
+  newer = json.encode(Example.dashboard.design())
+  tab.hide()
+  tab.store(:local, "design", newer, is_heard: false)
+  tab.show()
+  tab.click(cell(2, 2))
+  expect tab.stored(:local, "design") == newer
 }
 
 test "shortcuts work, except while typing" {
