@@ -26,6 +26,8 @@ test "a damaged design is reported" {
   tab.store(:local, "design", "[]")
   tab.reload()
   expect tab.is_visible("The design that this browser kept couldn’t be read, so here’s an example.")
+  tab.click(cell(2, 1))
+  expect picture(tab) == "hhhh/haas/maas/mfff" and tab.stored(:local, "design.unread") == "[]"
 }
 
 test "nothing that's done at random breaks the page" {

@@ -1,5 +1,7 @@
+import json
 import test_tabs { BrowserTab, css, open_tab }
-import ../steps { cell }
+import ../rules/examples { Example }
+import ../steps { cell, enter, picture }
 
 with test_tabs
 
@@ -82,4 +84,58 @@ test "a drag that changes the design is neither lost nor added to by a stray tou
     tab.pointer_up()
     expect take_outcome(tab) == wanted
   }
+}
+
+// Each of the ways in which the editor comes to save.
+type Edit = change | adjust | drag | undo | redo
+
+fn make_edit(tab: BrowserTab, kind: Edit) {
+  match kind {
+    :change => enter(tab, "Gap", "40")
+    :adjust => {
+      tab.click("Column 1: 220px")
+      tab.click("Share the leftover")
+    }
+    :drag => drag_with(tab, :mouse, :canvas)
+    :undo => tab.click("Undo")
+    :redo => tab.click("Redo")
+  }
+}
+
+fn open_with_steps_both_ways() -> BrowserTab {
+  tab = open_tab("/")
+  for row in [3, 4] { tab.press_in(cell(row, 1), "enter") }
+  tab.press("ctrl+z")
+  tab
+}
+
+test "no edit is saved over a design that this tab hasn't seen, and the tab then shows that one" {
+  set_time_limit(2m)
+  kind = each(Edit.all)
+  tab = open_with_steps_both_ways()
+  newer = json.encode(Example.dashboard.design())
+  tab.store(:local, "design", newer, is_heard: false)
+  make_edit(tab, kind)
+  expect tab.stored(:local, "design") == newer
+  expect picture(tab) == "mttt/mttt/mcca/mooa"
+  expect tab.is_disabled("Undo") and tab.is_disabled("Redo")
+  expect tab.is_visible("Another tab has changed this design, so your last change wasn’t made.")
+}
+
+test "every edit is still made while the browser can't save it" {
+  set_time_limit(2m)
+  kind = each(Edit.all)
+  var files = List<Text>()
+  for is_full in [false, true] {
+    tab = open_with_steps_both_ways()
+    tab.set_storage_full(is_full)
+    for key in ["ctrl+shift+z", "up", "up", "enter", "ctrl+z"] { tab.press(key) }
+    make_edit(tab, kind)
+    tab.click("Save")
+    files.push(tab.downloads()[0].text())
+    tab.store(:local, "design", none)
+    tab.close()
+  }
+
+  expect files[1] == files[0]
 }
