@@ -13,7 +13,11 @@ import ./views/ruler { Ruler }
 import ./views/top_bar { TopBar }
 
 view Page() {
-  <div class="app" on.mount={typing.finish_before_drags(element)} on.keydown={commands.press(event)}>
+  <div
+    class="app"
+    on.mount={typing.finish_before_drags(element)}
+    on.keydown={commands.press(event)}
+  >
     <TopBar/>
     if editor.is_unreadable {
       <p class="alert warning">

@@ -1,6 +1,7 @@
 // The design that's open, with its history. Every change to it goes through this file.
 import storage
 import extra/undo
+import widgets/toasts
 import ../rules/design { Design, read_design }
 import ../rules/examples { Example }
 import ../rules/layouts { Layout }
@@ -13,6 +14,8 @@ data Step { design: Design, width: Size }
 pub type Dragger = stroke(pointer: Int) | breakpoint(index: Size)
 
 data Drag { dragger: Dragger, draft: Design }
+
+data Outdated {}
 
 live store = storage.slot(
   "design",
@@ -86,7 +89,23 @@ fn save(next: Design, adjusted: Text? = none) {
   if next == @saved { return }
   if adjusted is none or adjusted != @last_adjusted { @history.record(this_step()) }
   @last_adjusted = adjusted
-  @store.set(next)
+  write(next)
+}
+
+// A tab that was frozen may have missed another's saves, and mustn't put its old design back.
+fn write(next: Design) {
+  seen = copy @saved
+  @store.change(newest => {
+    if newest != seen { fail Outdated {} }
+    newest = next
+  }) catch _ {
+    @store.read_again()
+    forget_history()
+    toasts.show(
+      "Another tab has changed this design, so your last change wasn’t made.",
+      kind: :warning,
+    )
+  }
 }
 
 pub fn step_back() {
@@ -104,7 +123,7 @@ fn this_step() -> Step { Step { design: @saved, width: @width } }
 
 fn restore(step: Step) {
   look_at(step.width)
-  @store.set(step.design)
+  write(step.design)
 }
 
 // After another tab has changed the design, Undo would erase that tab's work.

@@ -22,7 +22,7 @@ pub action open_file(file: File) {
 fn open(opened: Design, title: Str) {
   if opened == editor.saved { return toasts.show("“{title}” is already open.") }
   editor.change(it => it = opened)
-  toasts.show("Opened “{title}”. Undo brings back what you had.")
+  if opened == editor.saved { toasts.show("Opened “{title}”. Undo brings back what you had.") }
 }
 
 pub fn save_file() {
