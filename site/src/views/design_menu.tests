@@ -19,6 +19,15 @@ test "an example replaces the design, and Undo brings that back" {
   expect picture(tab) == "hhhh/haas/maas/mfff"
 }
 
+test "a look at an example in a second tab doesn't destroy the design" {
+  (first, second) = (open_tab("/"), open_tab("/"))
+  first.click(cell(2, 1))
+  second.click("Examples")
+  second.click("Dashboard")
+  second.close()
+  expect picture(first) == "hhhh/haas/maas/mfff"
+}
+
 test "the tangle is mended by its three repairs" {
   tab = open_tab("/")
   tab.click("Examples")
