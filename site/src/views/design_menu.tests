@@ -1,4 +1,6 @@
+import json
 import test_tabs { BrowserTab, css, open_tab }
+import ../rules/examples { Example }
 import ../steps { cell, enter, first_picture, picture }
 
 with test_tabs
@@ -26,6 +28,27 @@ test "a look at an example in a second tab doesn't destroy the design" {
   second.click("Dashboard")
   second.close()
   expect picture(first) == "hhhh/haas/maas/mfff"
+}
+
+test "someone's own work is replaced only once they agree, by an example or by a file" {
+  set_time_limit(2m)
+  (example, is_from_file) = (each(Example.all), each(false, true))
+  tab = open_tab("/")
+  enter(tab, "Gap", "40")
+  mine = tab.stored(:local, "design")
+  offered = json.encode(example.design())
+  for (answer, kept) in [("Cancel", copy mine), ("Replace it", some(copy offered))] {
+    if is_from_file {
+      open_file(tab, offered)
+    } else {
+      tab.click("Examples")
+      tab.click(example.title)
+    }
+
+    expect tab.stored(:local, "design") == mine
+    tab.press_in(answer, "enter")
+    expect tab.stored(:local, "design") == kept
+  }
 }
 
 test "the tangle is mended by its three repairs" {
