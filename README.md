@@ -16,8 +16,9 @@ It's written in Stet, whose pages are experimental. It has only been tried in Ch
 3. **Read the checks.** Most come with a fix, and stripes on the ruler mark the widths that are tight.
 4. **Drag the preview's edge,** and then copy or download the CSS and the HTML.
 
-Changes can be undone until you reload. Help lists the keys, and the example "A tangle to mend" has
-every kind of finding.
+Changes can be undone until you reload, or another tab changes the design. The browser keeps one
+design for all its tabs, so the page asks before an example or a file replaces yours. Help lists the
+keys, and the example "A tangle to mend" has every kind of finding.
 
 ## The rules that it keeps
 

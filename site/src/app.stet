@@ -1,4 +1,5 @@
 import browser
+import widgets/dialog
 import widgets/toasts
 import widgets/tooltips
 import ./state/commands
@@ -25,6 +26,7 @@ view Page() {
       </p>
     }
     <main class="workspace"><Ruler/><RegionList/><Easel/><Preview/><Checks/><Output/></main>
+    <dialog.ConfirmDialog/>
     <toasts.ToastList/>
     <tooltips.Tooltips/>
   </div>

@@ -1,6 +1,7 @@
 // Replacing the design with an example or a file, and saving it to a file.
 import browser
 import json
+import widgets/dialog
 import widgets/toasts
 import ../rules/design { Design, read_design }
 import ../rules/examples { Example }
@@ -19,8 +20,22 @@ pub action open_file(file: File) {
   }
 }
 
-fn open(opened: Design, title: Str) {
+// The browser keeps just one design, and Undo doesn't outlast the tab.
+fn may_replace(title: Str) -> Bool {
+  if Example.all.any(example => example.design() == editor.saved) { return true }
+  await dialog.confirm(
+    "Replace your design with “{title}”?",
+    detail: "Undo can bring yours back only until you reload or close this tab. To keep it, use Save first.",
+    accept: "Replace it",
+    is_destructive: true,
+  )
+}
+
+action open(opened: Design, title: Text) {
+  queue if running
+
   if opened == editor.saved { return toasts.show("“{title}” is already open.") }
+  if not await may_replace(title) { return }
   editor.change(it => it = opened)
   if opened == editor.saved { toasts.show("Opened “{title}”. Undo brings back what you had.") }
 }

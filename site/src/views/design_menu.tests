@@ -15,6 +15,7 @@ test "an example replaces the design, and Undo brings that back" {
   tab.click(cell(2, 1))
   tab.click("Examples")
   tab.click("Blank grids")
+  tab.click("Replace it")
   expect picture(tab) == "....../....../....../....../......"
   expect tab.count(css(".finding.is-note")) == 15
   tab.click("Undo")
@@ -69,6 +70,7 @@ test "a saved file opens again, more than once" {
   for _ in 0..2 {
     tab.click(cell(2, 1))
     open_file(tab, tab.downloads()[0].body)
+    tab.click("Replace it")
     expect picture(tab) == first_picture
   }
 }
