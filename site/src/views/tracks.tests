@@ -34,6 +34,14 @@ test "a size is kept if its panel is closed by a click elsewhere" {
   expect tab.texts(css(".along-column .track"))[0] == "150px"
 }
 
+test "a size that's refused leaves the track as it was" {
+  tab = open_tab("/")
+  tab.click("Column 1: 220px")
+  enter(tab, "Size", "5000")
+  expect tab.is_visible("“Size” takes a whole number from 1 to 4000.")
+  expect tab.texts(css(".along-column .track"))[0] == "220px"
+}
+
 test "regions stretch over a new track, and shrink with a removed one" {
   tab = open_tab("/")
   tab.click("Add a row")
