@@ -13,6 +13,7 @@ pub view NumberField(
   on.set: Int,
 ) {
   var unfinished: Text? = none
+  var before_typing = number
 
   fn number_in(typed: Str) -> Int? {
     entered = try typed.trim().to_int()
@@ -20,8 +21,11 @@ pub view NumberField(
   }
 
   fn note(typed: Str) {
+    if @unfinished is none { @before_typing = number }
     @unfinished = typed
-    if is_instant and number_in(typed) is some(entered) { on.set(entered) }
+
+    // The first digits of a number that's refused have taken effect, and have to be taken back.
+    if is_instant { on.set(number_in(typed) else @before_typing) }
   }
 
   fn enter(typed: Str) {
