@@ -1,7 +1,7 @@
 import json
 import test_tabs { open_tab }
 import ../rules/examples { Example }
-import ../steps { begin_stroke, cell, first_picture, picture, stroke }
+import ../steps { begin_stroke, cell, first_picture, pick_layout, picture, stroke }
 
 with test_tabs
 
@@ -14,6 +14,15 @@ test "a whole stroke is one step for Undo, and one that changes nothing is none"
   expect picture(tab) == first_picture and tab.is_disabled("Undo")
   tab.click("Redo")
   expect picture(tab) == "hhhh/hhhh/maas/mfff" and tab.is_disabled("Redo")
+}
+
+test "Redo goes to the layout that it changes" {
+  tab = open_tab("/")
+  tab.click(cell(2, 1))
+  pick_layout(tab, "Phone")
+  tab.click("Undo")
+  tab.click("Redo")
+  expect tab.value("Layout name") == "Desktop"
 }
 
 test "Undo in the middle of a stroke takes back only that stroke" {
