@@ -25,6 +25,26 @@ test "Redo goes to the layout that it changes" {
   expect tab.value("Layout name") == "Desktop"
 }
 
+test "each step back or forward is seen to happen, wherever the view has been since" {
+  set_time_limit(2m)
+  elsewhere = each("100", "700", "1500")
+  tab = open_tab("/")
+  names = ["Tablet", "Desktop", "Phone"]
+  for name in names {
+    pick_layout(tab, name)
+    tab.press_in(cell(2, 1), "enter")
+  }
+
+  for is_undoing in [true, false, true] {
+    for step in 0..3 {
+      tab.type("Slide through the widths", elsewhere)
+      tab.press(if is_undoing { "ctrl+z" } else { "ctrl+shift+z" })
+      expect tab.value("Layout name") == names[if is_undoing { 2 - step } else { step }]
+      expect tab.name_of(cell(2, 1)).ends_with("header") == not is_undoing
+    }
+  }
+}
+
 test "Undo in the middle of a stroke takes back only that stroke" {
   tab = open_tab("/")
   tab.click(cell(4, 4))
