@@ -7,8 +7,8 @@ import ../rules/examples { Example }
 import ../rules/layouts { Layout }
 import ../rules/sheet { sheet_for }
 
-// Undo brings back the width too, so that it shows the layout that it changes.
-data Step { design: Design, width: Size }
+// Undo and Redo go to the width at which a step was made, so that they show what they change.
+data Step { design: Design, made_at: Size }
 
 // A drag belongs to whatever began it, so a stray touch can't steer it or end it.
 pub type Dragger = stroke(pointer: Int) | breakpoint(index: Size)
@@ -25,6 +25,7 @@ live store = storage.slot(
 )
 
 var history = undo.History<Step>.new()
+var last_made_at: Size = 0
 
 // The setting that the latest step adjusted, if that's what it did.
 var last_adjusted: Text? = none
@@ -89,6 +90,7 @@ fn save(next: Design, adjusted: Text? = none) {
   if next == @saved { return }
   if adjusted is none or adjusted != @last_adjusted { @history.record(this_step()) }
   @last_adjusted = adjusted
+  @last_made_at = @width
   write(next)
 }
 
@@ -111,18 +113,19 @@ fn write(next: Design) {
 pub fn step_back() {
   if @is_dragging { return cancel_drag() }
   var step = this_step()
-  if @history.undo(edit step) { restore(step) }
+  if @history.undo(edit step) { restore(step, @last_made_at) }
 }
 
 pub fn step_forward() {
   var step = this_step()
-  if @history.redo(edit step) { restore(step) }
+  if @history.redo(edit step) { restore(step, step.made_at) }
 }
 
-fn this_step() -> Step { Step { design: @saved, width: @width } }
+fn this_step() -> Step { Step { design: @saved, made_at: @last_made_at } }
 
-fn restore(step: Step) {
-  look_at(step.width)
+fn restore(step: Step, screen: Size) {
+  look_at(screen)
+  @last_made_at = step.made_at
   write(step.design)
 }
 
