@@ -40,6 +40,14 @@ test "the browser gives each region the width that was worked out for it" {
   }
 }
 
+test "the article still shows under a header that's taller than the frame" {
+  tab = open_tab("/")
+  enter(tab, "Screen width", "390")
+  tab.click("Row 1: 72px")
+  enter(tab, "Size", "900")
+  expect tab.bounding_boxes(css(".mock")).count(box => box.height > 10.0) == 4
+}
+
 test "dragging the edge resizes the screen, and the painter follows" {
   tab = open_tab("/")
   stage = tab.bounding_box(css("#stage"))
