@@ -1,6 +1,7 @@
 import json
 import test_tabs { BrowserTab, css, open_tab }
 import ../rules/examples { Example }
+import ../rules/track { Track }
 import ../steps { cell, enter }
 
 with test_tabs
@@ -46,6 +47,25 @@ test "the article still shows under a header that's taller than the frame" {
   tab.click("Row 1: 72px")
   enter(tab, "Size", "900")
   expect tab.bounding_boxes(css(".mock")).count(box => box.height > 10.0) == 4
+}
+
+test "every painted region has its fixed height, or else room for some content" (rows: [Track; 4]) {
+  set_time_limit(5m)
+  var design = Example.magazine.design()
+  for index, row in rows {
+    design.change_layout(0, it => it.grid.resize_track(:row, index, row))
+  }
+
+  tab = open_tab("/")
+  tab.store(:local, "design", json.encode(design))
+  tab.type("Slide through the widths", "390")
+  scale = 390.0 / tab.bounding_box(css(".screen")).width
+  boxes = tab.bounding_boxes(css(".mock")).sorted_by(box => box.y)
+  expect boxes.size == 4
+  for index, row in rows {
+    height = (boxes[index].height * scale).round()
+    expect if row is :fixed(pixels) { height == F64(pixels) } else { height >= 40.0 }
+  }
 }
 
 test "dragging the edge resizes the screen, and the painter follows" {
