@@ -1,5 +1,8 @@
 .mock { position: relative; overflow: hidden; border-radius: 12px; background: var(--wash); }
 
+/* This holds a sharing row open, as real content would, when the fixed rows leave it nothing. */
+.mock::before { content: ""; display: block; height: 48px; }
+
 /* The caption and the warning undo the frame's zoom, so that they can always be read. */
 .caption {
   position: absolute;
