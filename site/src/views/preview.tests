@@ -83,6 +83,13 @@ test "dragging the edge resizes the screen, and the painter follows" {
   expect tab.is_visible("Desktop at 1280 px")
 }
 
+test "the edge doesn't shrink a screen that's wider than the ruler when it's pushed outward" {
+  tab = open_tab("/")
+  enter(tab, "Screen width", "2560")
+  tab.press_in(css(".handle"), "right")
+  expect tab.value("Screen width") == "2560"
+}
+
 test "there's no preview while a region is misshapen, even in another layout" {
   tab = open_tab("/")
   tab.click(cell(2, 2))
