@@ -90,6 +90,19 @@ test "the edge doesn't shrink a screen that's wider than the ruler when it's pus
   expect tab.value("Screen width") == "2560"
 }
 
+test "from any width, a nudge of the edge goes its own way, and not far" {
+  set_time_limit(2m)
+  (key, direction) = each(("left", -1), ("right", 1))
+  tab = open_tab("/")
+  for width in [0, 320, 1023, 1920, 1921, 3000, 4160] {
+    enter(tab, "Screen width", "{width}")
+    tab.press_in(css(".handle"), key)
+    after = tab.value("Screen width").to_int() else panic("the field holds a number")
+    is_at_end = if direction < 0 { width == 0 } else { width >= 1920 }
+    expect if is_at_end { after == width } else { 0 < (after - width) * direction <= 100 }
+  }
+}
+
 test "there's no preview while a region is misshapen, even in another layout" {
   tab = open_tab("/")
   tab.click(cell(2, 2))
