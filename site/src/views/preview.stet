@@ -21,9 +21,10 @@ live widest = F64(max(screens.extent, editor.width))
 live zoom = @stage_width / (F64(max(editor.width, 1)) * @widest).sqrt()
 live frame_width = F64(editor.width) * @zoom
 
-fn screen_width_for(frame: F64) -> Size {
+// `filling` is the screen width whose frame fills the stage.
+fn screen_width_for(frame: F64, filling: Size) -> Size {
   share = (frame / @stage_width).clamp(0.0, 1.0)
-  (share * share * F64(screens.extent)).round().to_int_clamped(0, screens.extent)
+  (share * share * F64(filling)).round().to_int_clamped(0, filling)
 }
 
 task measure_stage {
@@ -86,7 +87,10 @@ view Handle() {
 
   fn move(distance: Int) {
     if distance == 0 { return editor.look_at(@grabbed_screen) }
-    editor.look_at(screen_width_for(@grabbed_frame + F64(distance)))
+    screen = screen_width_for(@grabbed_frame + F64(distance), max(screens.extent, @grabbed_screen))
+
+    // One key's step out from 0 would round back to it.
+    editor.look_at(if distance > 0 { max(screen, 1) } else { screen })
   }
 
   <Divider
@@ -95,7 +99,7 @@ view Handle() {
     label="Edge of the preview"
     size={editor.width}
     least={0}
-    most={screens.extent}
+    most={max(screens.extent, editor.width)}
     step={4}
     on.grab={(@grabbed_screen, @grabbed_frame) = (editor.width, @frame_width)}
     on.move={move(value)}
