@@ -23,7 +23,7 @@ pub fn Design.change_layout(edit self, index: Size, make_change: fn(edit Layout)
 // Its paint goes too, or the next region to get this id would inherit that.
 pub fn Design.remove_region(edit self, id: RegionId) {
   claim @regions.all == (old @regions).all.filter(region => region.id != id)
-  claim @layouts.starts == old @layouts.starts
+  claim @layouts.starts == old @layouts.starts and @narrowest == old @narrowest
   claim every index, layout in (old @layouts).all {
     @layouts.all[index] == Layout { ..layout, grid: layout.grid.without(id) }
   }

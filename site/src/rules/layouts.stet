@@ -83,6 +83,13 @@ pub fn Layouts.move_start(edit self, index: Size, wanted: Int) {
   claim @all == old @all
   claim every other in 0..@all.size { other == index or @starts[other] == old @starts[other] }
 
+  // No width between its neighbors is nearer to the one that was wanted.
+  claim every width: Breakpoint {
+    if @starts[index - 1] < width and (index + 1 == @starts.size or width < @starts[index + 1]) {
+      (@starts[index] - wanted).abs() <= (width - wanted).abs()
+    }
+  }
+
   highest = if index + 1 < @starts.size { @starts[index + 1] - 1 } else { max_breakpoint }
   @starts[index] = wanted.clamp(@starts[index - 1] + 1, highest)
 }

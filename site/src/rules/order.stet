@@ -111,6 +111,8 @@ pub fn backward_jumps(path: [Stop]) -> List<Jump> {
 
 // Makes the reading order follow this grid. The regions that it hides keep their places.
 pub fn read_as_seen(edit regions: Regions, grid: Grid) {
+  claim is_permutation(regions.all, old regions.all)
+
   var unread = reading_path(grid, regions).sorted_by(stop => (stop.cell.row, stop.cell.column))
   shown = grid.regions()
   var wanted = List<RegionId>()

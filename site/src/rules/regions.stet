@@ -37,6 +37,14 @@ pub fn Regions.is_full(self) -> Bool { @all.size == max_regions }
 // The id is the lowest that's free, since it also picks the region's color.
 pub fn Regions.add(edit self, name: Name) -> RegionId {
   require not @is_full()
+  claim fails == (old @all).any(region => region.name == name)
+  claim if fails { @all == old @all }
+  claim if succeeds {
+    @all.last() is some(added)
+      and added.id == result
+      and added.name == name
+      and @all == old @all + [added]
+  }
 
   if @all.any(region => region.name == name) { fail NameError.taken }
   var id = 0
@@ -55,6 +63,7 @@ fn likely_tag(name: Str) -> Tag {
 }
 
 pub fn Regions.rename(edit self, id: RegionId, name: Name) {
+  claim fails == (old @all).any(other => other.name == name and other.id != id)
   claim @all
     == (old @all).map(it => if succeeds and it.id == id { Region { ..it, name } } else { it })
 
@@ -82,6 +91,11 @@ pub fn Regions.remove(edit self, id: RegionId) {
 pub fn Regions.move(edit self, id: RegionId, to: Size) {
   require to < @all.size
   claim is_permutation(@all, old @all)
+  claim every from, moved in old @all {
+    if moved.id == id {
+      @all[to] == moved and @all.without(to) == (old @all).without(from)
+    }
+  }
 
   region = @all.remove(@position(id) else return)
   @all.insert(to, region)

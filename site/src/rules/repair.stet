@@ -10,6 +10,11 @@ pub fn reshaped(grid: Grid, id: RegionId, rect: Rect) -> Grid {
     if not rect.has(cell) and grid.owner(cell) != id { result.owner(cell) == grid.owner(cell) }
   }
 
+  // What it gives up is left empty, and isn't handed to another region.
+  claim every cell: Cell {
+    if not rect.has(cell) and grid.owner(cell) == id { result.owner(cell) is none }
+  }
+
   grid.repainted(cell => {
     if rect.has(cell) { id } else if grid.owner(cell) == id { none } else { grid.owner(cell) }
   })
@@ -126,8 +131,14 @@ pub fn repair_for(grid: Grid, id: RegionId) -> Repair? {
     }
   }
 
+  claim if result is some(offer) {
+    offer.added.all_distinct(cell => cell) and offer.erased.all_distinct(cell => cell)
+  }
+
   rect = try smallest_repair(grid, id)
   changed = grid.cells().filter(cell => is_changed(grid, id, rect, cell))
+  prove grid.cells().all_distinct(cell => cell)
+  prove changed.all_distinct(cell => cell)
   prove if changed.is_empty() { fills(grid, id, rect) }
   Repair {
     rect,
