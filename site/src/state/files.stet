@@ -37,7 +37,9 @@ action open(opened: Design, title: Text) {
   if opened == editor.saved { return toasts.show("“{title}” is already open.") }
   if not await may_replace(title) { return }
   editor.change(it => it = opened)
-  if opened == editor.saved { toasts.show("Opened “{title}”. Undo brings back what you had.") }
+  if opened == editor.saved {
+    toasts.show("Opened “{title}”. Undo brings back what you had.")
+  }
 }
 
 pub fn save_file() {

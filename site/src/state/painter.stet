@@ -77,6 +77,9 @@ fn extend(so_far: Stroke, to: Cell) {
     for cell in cells_along(so_far.last, to) { painted.paint(cell, owner) }
   }
 
-  editor.drag(:stroke(so_far.pointer), it => it.change_layout(index, layout => layout.grid = painted))
+  editor.drag(
+    :stroke(so_far.pointer),
+    it => it.change_layout(index, layout => layout.grid = painted),
+  )
   @stroke = Stroke { ..so_far, last: to }
 }

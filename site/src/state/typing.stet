@@ -10,12 +10,9 @@ pub live has_changed_layout = editor.index != @layout_at_press
 
 // This hears a press before its target does. Whatever can be dragged is marked `data-drags`.
 pub fn finish_before_drags(app: HTMLElement) {
-  app.on_pointerdown(
-    event => {
-      if event.target?.as<Element>()?.closest("[data-drags]") is none { return }
-      @layout_at_press = editor.index
-      if app.query_selector("input:focus") is some(field) { field.blur() }
-    },
-    capture: true,
-  )
+  app.on_pointerdown(event => {
+    if event.target?.as<Element>()?.closest("[data-drags]") is none { return }
+    @layout_at_press = editor.index
+    if app.query_selector("input:focus") is some(field) { field.blur() }
+  }, capture: true)
 }
