@@ -84,7 +84,8 @@ fn area_rows(grid: Grid, regions: [Region]) -> List<Text> {
 }
 
 fn area_name(owner: RegionId?, regions: [Region]) -> Text {
-  regions.first_where(region => owner == region.id)?.name else "."
+  id = owner else return "."
+  regions.first_where(region => region.id == id)?.name else panic("all paint belongs to a region")
 }
 
 // A layout's name can be any text, and mustn't end the comment or the style element that it's in.
