@@ -1,4 +1,5 @@
 import json
+import random
 import test_tabs { BrowserTab, css, open_tab }
 import ../rules/examples { Example }
 import ../rules/track { Track }
@@ -49,22 +50,27 @@ test "the article still shows under a header that's taller than the frame" {
   expect tab.bounding_boxes(css(".mock")).count(box => box.height > 10.0) == 4
 }
 
-test "every painted region has its fixed height, or else room for some content" (rows: [Track; 4]) {
-  set_time_limit(5m)
-  var design = Example.magazine.design()
-  for index, row in rows {
-    design.change_layout(0, it => it.grid.resize_track(:row, index, row))
-  }
-
+test "every painted region has its fixed height, or else room for some content" {
+  set_time_limit(3m)
+  sizes: List<Track> = [:fixed(1), :fixed(149), :fixed(4000), :share(1), :share(12), :share(24)]
+  var rng = random.new(1)
   tab = open_tab("/")
-  tab.store(:local, "design", json.encode(design))
   tab.type("Slide through the widths", "390")
   scale = 390.0 / tab.bounding_box(css(".screen")).width
-  boxes = tab.bounding_boxes(css(".mock")).sorted_by(box => box.y)
-  expect boxes.size == 4
-  for index, row in rows {
-    height = (boxes[index].height * scale).round()
-    expect if row is :fixed(pixels) { height == F64(pixels) } else { height >= 40.0 }
+  for _ in 0..60 {
+    rows = List.filled_by(4, _ => sizes[rng.below(sizes.size)])
+    var design = Example.magazine.design()
+    for index, row in rows {
+      design.change_layout(0, it => it.grid.resize_track(:row, index, row))
+    }
+
+    tab.store(:local, "design", json.encode(design))
+    boxes = tab.bounding_boxes(css(".mock")).sorted_by(box => box.y)
+    expect boxes.size == 4
+    for index, row in rows {
+      height = (boxes[index].height * scale).round()
+      expect if row is :fixed(pixels) { height == F64(pixels) } else { height >= 40.0 }
+    }
   }
 }
 
