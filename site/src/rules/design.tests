@@ -1,6 +1,9 @@
+import ./code
 import ./examples { Example }
+import ./findings
 import ./names { NameError }
 import ./pictures { picture_of }
+import ./sheet
 
 test "a new region takes a removed one's id, but none of its paint" {
   var design = Example.magazine.design()
@@ -35,4 +38,12 @@ test "a file that breaks a rule is refused" {
   )
   expect text.contains(right)
   expect read_design(text.replace(right, wrong)) is none
+}
+
+test "a damaged file is refused, or else can be checked and written out" (at: u16, byte: u8) {
+  var bytes = json.encode(Example.magazine.design()).into_bytes()
+  bytes[at % bytes.size] = "0123456789-,]}\"a".bytes[byte % 16]
+  opened = read_design(bytes.utf8_lossy()) else return
+  has_error = findings.report(opened).any(entry => entry.finding.severity() is :error)
+  expect (sheet.sheet_for(opened).map(rules => code.whole_page(rules)) is none) == has_error
 }
