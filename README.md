@@ -7,6 +7,19 @@ It's written in Stet, whose pages are experimental. It has only been tried in Ch
     stet run --watch    # serves the page, and prints its address
     stet release        # proves, tests, and writes the site to site/dist
 
+## Questions for the owner
+
+- **Should the checks allow for a scrollbar?** They don't, so on a desktop a long page's grid has
+  about 15 px less than was checked. Allowing for it would give false warnings on phones.
+- **Is "smallest repair" the fewest cells changed?** That's what's built, so a ring around another
+  region loses five of its eight cells, and a solid neighbor may be trimmed, which only the pictures
+  show. The other reading, the smallest rectangle around the paint, can wipe out neighbors.
+- **Is a page always seen row by row, from the left?** If not, each design needs a setting.
+- **Should a design outlast a crash?** A browser that's killed can lose the latest edits. Storage
+  that doesn't would need the designs that people have saved to be moved.
+- **Should a kept design that can't be read be offered as a file?** The page says so and shows an
+  example. The next edit moves its text to the key `design.unread`, which the page never shows.
+
 ## Using it
 
 1. **Pick a layout on the ruler.** Drag the line between two layouts to move the breakpoint, or
@@ -36,11 +49,12 @@ keys, and the example "A tangle to mend" has every kind of finding.
 
 It's also proved that no two regions share a name, that changing one region's settings changes no
 other's, that removing a region erases its paint and nobody else's, and that all the paint in a file
-that's opened belongs to some region.
+that's opened belongs to some region. Adding or reordering regions loses none, a moved region goes to
+the place that was asked for, and a moved breakpoint goes as near as its neighbors allow.
 
-**Where the proofs stop.** They cover site/src/rules, up to the list of findings and the sheet, and
-say nothing of a call that panics. All that's drawn or pressed is only tested, as are Undo, saving,
-and that a good file opens again.
+**Where the proofs stop.** They go as far as the list of findings and the sheet, and say nothing of
+a call that panics. All that's drawn or pressed is only tested, as are Undo, saving, which names CSS
+accepts, and that a good file opens again.
 
 **The downloaded code** is tested by site/test/exported_page.mjs. It has Chromium lay out the CSS and
 the whole page of 16 designs, on both sides of each breakpoint and half a pixel below it. Each
@@ -48,7 +62,8 @@ painted region has to be in its place and at its size, and each left-out one hid
 
 **Checked as it runs.** A design that's read from a file or from the browser is refused if it breaks
 a rule of its types, such as having its breakpoints out of order. An edit checks that its track or
-layout exists.
+layout exists, and is refused if another tab has saved a design that this one hasn't seen. That can
+miss a save in the last few milliseconds.
 
 ## Where the brief was silent
 
@@ -57,10 +72,10 @@ layout exists.
 - Regions are seen in the order of their top left cells, row by row and from the left. A design that
   is meant to be read down each column, or from the right, gets warnings.
 - Each region has a minimum width. Widths are checked from 320 px up unless you change that, and a
-  misshapen region's are checked once it's solid. A scrollbar's width isn't allowed for. The CSS
-  clears the body's margin, since the widths are for a grid that fills the window.
+  misshapen region's are checked once it's solid. The CSS clears the body's margin, since the widths
+  are for a grid that fills the window.
 - Only a misshapen region holds back the CSS. It holds back the preview too, which runs the same
-  rules with container queries in place of media queries.
+  rules with container queries in place of media queries, and gives each region 48 px of content.
 - A design has up to 12 regions and 6 layouts, and a grid has up to 12 rows and 12 columns.
 
 ## The code
