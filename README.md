@@ -7,19 +7,6 @@ It's written in Stet, whose pages are experimental. It has only been tried in Ch
     stet run --watch    # serves the page, and prints its address
     stet release        # proves, tests, and writes the site to site/dist
 
-## Questions for the owner
-
-- **Should the checks allow for a scrollbar?** They don't, so on a desktop a long page's grid has
-  about 15 px less than was checked. Allowing for it would give false warnings on phones.
-- **Is "smallest repair" the fewest cells changed?** That's what's built, so a ring around another
-  region loses five of its eight cells, and a solid neighbor may be trimmed, which only the pictures
-  show. The other reading, the smallest rectangle around the paint, can wipe out neighbors.
-- **Is a page always seen row by row, from the left?** If not, each design needs a setting.
-- **Should a design outlast a crash?** A browser that's killed can lose the latest edits. Storage
-  that doesn't would need the designs that people have saved to be moved.
-- **Should a kept design that can't be read be offered as a file?** The page says so and shows an
-  example. The next edit moves its text to the key `design.unread`, which the page never shows.
-
 ## Using it
 
 1. **Pick a layout on the ruler.** Drag the line between two layouts to move the breakpoint, or
@@ -65,18 +52,25 @@ a rule of its types, such as having its breakpoints out of order. An edit checks
 layout exists, and is refused if another tab has saved a design that this one hasn't seen. That can
 miss a save in the last few milliseconds.
 
-## Where the brief was silent
+## Other rules and limits
 
-- "Smallest" means the fewest cells changed, so a repair can erase as well as add. One that would
-  harm a neighbor is passed over, and a tie goes to the larger rectangle.
-- Regions are seen in the order of their top left cells, row by row and from the left. A design that
-  is meant to be read down each column, or from the right, gets warnings.
+- The smallest repair is the one that changes the fewest cells, so it can erase as well as add. One
+  that would wipe out a neighbor or bend a solid one is passed over, and a tie goes to the larger
+  rectangle.
+- A repair may trim other regions, solid or not. Its check then names each one, in reading order,
+  with the number of cells that it loses.
+- A page is seen row by row, from the left, so regions are seen in the order of their top left cells.
+  A design that is meant to be read down each column, or from the right, gets warnings.
 - Each region has a minimum width. Widths are checked from 320 px up unless you change that, and a
   misshapen region's are checked once it's solid. The CSS clears the body's margin, since the widths
   are for a grid that fills the window.
+- The checks don't allow for a scrollbar. Where that matters, add about 15 px to a minimum width.
 - Only a misshapen region holds back the CSS. It holds back the preview too, which runs the same
   rules with container queries in place of media queries, and gives each region 48 px of content.
 - A design has up to 12 regions and 6 layouts, and a grid has up to 12 rows and 12 columns.
+- A browser that's killed may lose the last few seconds of edits.
+- If the kept design can't be read, the page says so and shows an example. The next edit moves its
+  text to the key `design.unread`, which the page never shows.
 
 ## The code
 
