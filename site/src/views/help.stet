@@ -19,6 +19,10 @@ pub view Help(on.close) {
         "and turns red where it goes backward."
       </p>
       <p>
+        <b>"Read the checks. "</b>
+        "They don't allow for a scrollbar, so add about 15 px to a minimum width where that matters."
+      </p>
+      <p>
         <b>"Take the CSS. "</b>
         "It appears once every region is one solid rectangle. A region that you leave out of a "
         "layout is hidden there."

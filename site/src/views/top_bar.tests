@@ -1,5 +1,5 @@
 import json
-import test_tabs { open_tab }
+import test_tabs { open_tab, role }
 import ../rules/examples { Example }
 import ../steps { begin_stroke, cell, first_picture, pick_layout, picture, stroke }
 
@@ -88,4 +88,13 @@ test "shortcuts work, except while typing" {
   expect tab.is_visible("Pick the next region")
   tab.click("Close")
   expect not tab.is_visible("Pick the next region")
+}
+
+test "Help says how to allow for a scrollbar" {
+  tab = open_tab("/")
+  tab.click("Help")
+  expect tab.has_text(
+    role(:dialog),
+    "They don't allow for a scrollbar, so add about 15 px to a minimum width where that matters.",
+  )
 }
