@@ -11,6 +11,8 @@ const screenHeight = 3000;
 // Chromium rounds each track to a 64th of a pixel, and there are up to twelve.
 const rounding = 12 / 64;
 
+const paste = (css, html) => `<!doctype html><style>${css}</style>${html}`;
+
 // Runs in the painter, and returns each file that Download hands to the browser.
 async function downloadAll() {
   async function waitFor(find) {
@@ -45,6 +47,7 @@ async function measure(html, screens, height) {
     return [...frame.contentDocument.querySelectorAll(".page > *")].map((element) => ({
       name: element.textContent,
       box: element.getClientRects()[0]?.toJSON() ?? null,
+      display: frame.contentWindow.getComputedStyle(element).display,
     }));
   });
 }
@@ -97,7 +100,27 @@ async function checkPage(tab, design, title, html) {
   }
 }
 
+// A designer gives the magazine's sidebar a display of her own. It's left out below 600 px.
+async function checkSidebar(tab, { CSS, HTML }) {
+  const pages = [
+    ["flex", paste(CSS + ".page-sidebar { display: flex; }", HTML)],
+    ["grid", paste(".page aside { display: grid; }" + CSS, HTML)],
+    ["grid", paste(CSS, HTML.replace("<aside", `<aside style="display: grid"`))],
+  ];
+  await tab.visit("about:blank");
+  for (const [hers, html] of pages) {
+    const measured = await tab.run(measure, html, [375, 599, 600, 800], screenHeight);
+    const onEachScreen = (name) => measured.flat().filter((it) => it.name === name);
+    assert.deepEqual(onEachScreen("sidebar").map((it) => it.display), ["none", "none", hers, hers]);
+    assert.equal(onEachScreen("article")[0].box.width, 343);
+  }
+}
+
 await withTab(process.env.SITE, async (tab, painter) => {
+  // A first visit shows the magazine.
+  await tab.visit(painter);
+  await checkSidebar(tab, await tab.run(downloadAll));
+
   for (const [name, design] of Object.entries(designs)) {
     await tab.visit(painter);
     await tab.run((text) => localStorage.setItem("design", text), JSON.stringify(design));
@@ -105,8 +128,7 @@ await withTab(process.env.SITE, async (tab, painter) => {
     const files = await tab.run(downloadAll);
 
     // Nothing is added to the files, so that they have to be right by themselves.
-    const pasted = `<!doctype html><style>${files.CSS}</style>${files.HTML}`;
-    await checkPage(tab, design, `The CSS for ${name}`, pasted);
+    await checkPage(tab, design, `The CSS for ${name}`, paste(files.CSS, files.HTML));
     await checkPage(tab, design, `The whole page for ${name}`, files["Whole page"]);
   }
 });
