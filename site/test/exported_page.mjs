@@ -13,6 +13,18 @@ const rounding = 12 / 64;
 
 const paste = (css, html) => `<!doctype html><style>${css}</style>${html}`;
 
+// Ways in which a designer can give every region a display, short of !important.
+const ownStyles = {
+  "before ours": (css, html, hers) => paste(`div.page > * { ${hers} } ${css}`, html),
+  "after ours": (css, html, hers) => paste(`${css} .page > * { ${hers} }`, html),
+  "by an id": (css, html, hers) =>
+    paste(`#site .page > * { ${hers} } ${css}`, `<div id="site">${html}</div>`),
+  "in a media query": (css, html, hers) =>
+    paste(`${css} @media (width > 0px) { .page > * { ${hers} } }`, html),
+  "in an attribute": (css, html, hers) =>
+    paste(css, html.replaceAll(` class="page-`, ` style="${hers}" class="page-`)),
+};
+
 // Runs in the painter, and returns each file that Download hands to the browser.
 async function downloadAll() {
   async function waitFor(find) {
@@ -84,7 +96,7 @@ function checkBox(box, painted, where) {
   }
 }
 
-async function checkPage(tab, design, title, html) {
+async function checkPage(tab, design, title, html, paintedDisplay = "block") {
   const around = (start) => [start - 1, start - 0.5, start, start + 1];
   const screens = [320, 4200, ...design.layouts.starts.flatMap(around)].filter((it) => it > 0);
   await tab.visit("about:blank");
@@ -95,7 +107,10 @@ async function checkPage(tab, design, title, html) {
     assert.deepEqual(measured[at].map((it) => it.name), regions.map((it) => it.name));
     for (const [position, { id, name }] of regions.entries()) {
       const where = `${title}, ${name} at ${screen} px`;
-      checkBox(measured[at][position].box, paintedBox(design, id, screen), where);
+      const { box, display } = measured[at][position];
+      const painted = paintedBox(design, id, screen);
+      checkBox(box, painted, where);
+      assert.equal(display, painted ? paintedDisplay : "none", `${where}: display is ${display}`);
     }
   }
 }
@@ -130,5 +145,12 @@ await withTab(process.env.SITE, async (tab, painter) => {
     // Nothing is added to the files, so that they have to be right by themselves.
     await checkPage(tab, design, `The CSS for ${name}`, paste(files.CSS, files.HTML));
     await checkPage(tab, design, `The whole page for ${name}`, files["Whole page"]);
+
+    for (const [way, restyle] of Object.entries(ownStyles)) {
+      for (const display of ["block", "flex", "grid"]) {
+        const html = restyle(files.CSS, files.HTML, `display: ${display}`);
+        await checkPage(tab, design, `The CSS for ${name}, with ${display} ${way}`, html, display);
+      }
+    }
   }
 });
