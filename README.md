@@ -26,7 +26,7 @@ keys, and the example "A tangle to mend" has every kind of finding.
 |-|-|-|
 | Style rules are produced only when every region is one solid rectangle. | There's a style sheet exactly when no region is misshapen in any layout, which is exactly when no error is listed. A region is called solid exactly when it has every cell of a rectangle and no other. | Writing that sheet out as CSS. |
 | Each screen width belongs to exactly one layout. | Each whole width from 0 up is in one layout, whatever is split, moved or removed. It gets that layout's part of the sheet, and no other. | The media queries, and that fractional widths have no gap either. |
-| A region that's left out of a layout is reported, and explicitly hidden there. | It's listed as left out, and the sheet hides it, exactly when it has no cell there. | The `display: none`. |
+| A region that's left out of a layout is reported, and explicitly hidden there. | It's listed as left out, and the sheet hides it, exactly when it has no cell there. | The `display: none !important`, and that it holds against your own styles. |
 | A misshapen region is offered the smallest repair. | It's listed, and always has a repair. That leaves it solid, and neither wipes out another region nor bends a solid one. No other such rectangle changes fewer cells. The cells that it's said to add and erase are those that it does. | How ties are settled. |
 | The widths at which a region is too narrow are found. | Measured from the layout's own columns, gaps and margins, a solid region is listed exactly when it's too narrow at some checked whole width. The range has all those widths and no others, and the width quoted is the region's at the first of them, rounded down. A grid that overflows is listed in the same way. | That a browser sizes columns as the claims do. |
 | There's a warning when visual order departs from reading order. | There's one exactly when some two painted regions are seen out of order. Each step of the reading order that goes backward has its own, and every warning names two regions that really are out of order. | Making the reading order follow a layout. |
@@ -45,7 +45,8 @@ accepts, and that a good file opens again.
 
 **The downloaded code** is tested by site/test/exported_page.mjs. It has Chromium lay out the CSS and
 the whole page of 16 designs, on both sides of each breakpoint and half a pixel below it. Each
-painted region has to be in its place and at its size, and each left-out one hidden.
+painted region has to be in its place and at its size, and each left-out one hidden. That's tried
+again with a designer's own `display` on every region, given in five ways.
 
 **Checked as it runs.** A design that's read from a file or from the browser is refused if it breaks
 a rule of its types, such as having its breakpoints out of order. An edit checks that its track or
@@ -65,6 +66,9 @@ miss a save in the last few milliseconds.
   misshapen region's are checked once it's solid. The CSS clears the body's margin, since the widths
   are for a grid that fills the window.
 - The checks don't allow for a scrollbar. Where that matters, add about 15 px to a minimum width.
+- A left-out region stays hidden whatever `display` your styles give it, before or after the CSS, by
+  any selector or in a `style` attribute. Only your own `!important` can bring it back. Where it's
+  painted, your `display` applies.
 - Only a misshapen region holds back the CSS. It holds back the preview too, which runs the same
   rules with container queries in place of media queries, and gives each region 48 px of content.
 - A design has up to 12 regions and 6 layouts, and a grid has up to 12 rows and 12 columns.

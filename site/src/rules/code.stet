@@ -56,7 +56,9 @@ fn block_css(block: Block, regions: [Region], target: Target) -> Text {
     "    padding: {layout.margin}px;",
     "  }",
   ]
-  lines += block.hidden.map(region => "  .page-{region.name} \{ display: none; }")
+
+  // This has to outrank any display that the designer gives the region, even in a style attribute.
+  lines += block.hidden.map(region => "  .page-{region.name} \{ display: none !important; }")
   lines.push("}")
   lines.join("\n")
 }

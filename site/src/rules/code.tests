@@ -44,7 +44,7 @@ test "the rules place each region, and hide the one that's left out" {
     `    gap: 16px;`,
     `    padding: 16px;`,
     `  }`,
-    `  .page-menu { display: none; }`,
+    `  .page-menu { display: none !important; }`,
     `}`,
     "",
     `/* Wide //style> */`,

@@ -28,7 +28,7 @@ test "the CSS follows the painting, and hides an erased region in that layout" {
     `    gap: 10px;`,
     `    padding: 30px;`,
     `  }`,
-    `  .page-menu { display: none; }`,
+    `  .page-menu { display: none !important; }`,
     `}`,
   ]
   expect tab.is_visible("menu is left out of Desktop.")
