@@ -1,4 +1,4 @@
-import test_tabs { css, open_tab }
+import test_tabs { BrowserTab, css, open_tab }
 import ../steps { enter, first_picture, pick_layout, picture }
 
 with test_tabs
@@ -40,6 +40,47 @@ test "a size that's refused leaves the track as it was" {
   enter(tab, "Size", "5000")
   expect tab.is_visible("“Size” takes a whole number from 1 to 4000.")
   expect tab.texts(css(".along-column .track"))[0] == "220px"
+}
+
+fn column_and_gap(tab: BrowserTab) -> (Text, Text) {
+  (tab.texts(css(".along-column .track"))[0], tab.value("Gap"))
+}
+
+test "a size that's refused, or is the old one, leaves Redo and adds no step" {
+  tab = open_tab("/")
+  enter(tab, "Gap", "40")
+  tab.click("Undo")
+  tab.click("Column 1: 220px")
+  enter(tab, "Size", each("5000", "220"))
+  tab.click(css("h1"))
+  expect column_and_gap(tab) == ("220px", "24")
+  expect tab.is_enabled("Redo") and tab.is_disabled("Undo")
+  tab.click("Redo")
+  expect column_and_gap(tab) == ("220px", "40")
+}
+
+test "Undo passes over a size that was refused" {
+  tab = open_tab("/")
+  enter(tab, "Gap", "40")
+  tab.click("Column 1: 220px")
+  tab.type("Size", "5000")
+  tab.click(css("h1"))
+  tab.click("Undo")
+  expect column_and_gap(tab) == ("220px", "24")
+}
+
+test "a valid size shows as it's typed, and is one step for Undo" {
+  tab = open_tab("/")
+  enter(tab, "Gap", "40")
+  tab.click("Column 1: 220px")
+  tab.type("Size", "300")
+  expect column_and_gap(tab) == ("300px", "40")
+  tab.click(css("h1"))
+  expect column_and_gap(tab) == ("300px", "40")
+  tab.click("Undo")
+  expect column_and_gap(tab) == ("220px", "40")
+  tab.click("Undo")
+  expect column_and_gap(tab) == ("220px", "24")
 }
 
 test "regions stretch over a new track, and shrink with a removed one" {
