@@ -1,5 +1,5 @@
 // What the page tests do and read again and again. Rows and columns count from 1, as on the page.
-import test_tabs { BrowserTab, css }
+import test_tabs { BrowserTab, css, open_tab }
 
 // The magazine's desktop layout, which is what a first visit shows.
 pub const first_picture = "hhhh/maas/maas/mfff"
@@ -12,6 +12,13 @@ pub fn enter(tab: BrowserTab, field: Str, text: Str) {
 }
 
 pub fn pick_layout(tab: BrowserTab, name: Str) { tab.click(css(".band", showing: name)) }
+
+pub fn open_with_steps_both_ways() -> BrowserTab {
+  tab = open_tab("/")
+  for row in [3, 4] { tab.press_in(cell(row, 1), "enter") }
+  tab.press("ctrl+z")
+  tab
+}
 
 // Presses on one cell and moves to another, without letting go.
 pub fn begin_stroke(tab: BrowserTab, from: Str, to: Str) {

@@ -1,7 +1,7 @@
 import json
 import test_tabs { BrowserTab, css, open_tab }
 import ../rules/examples { Example }
-import ../steps { cell, enter, picture }
+import ../steps { enter, open_with_steps_both_ways, picture }
 
 with test_tabs
 
@@ -100,13 +100,6 @@ fn make_edit(tab: BrowserTab, kind: Edit) {
     :undo => tab.click("Undo")
     :redo => tab.click("Redo")
   }
-}
-
-fn open_with_steps_both_ways() -> BrowserTab {
-  tab = open_tab("/")
-  for row in [3, 4] { tab.press_in(cell(row, 1), "enter") }
-  tab.press("ctrl+z")
-  tab
 }
 
 test "no edit is saved over a design that this tab hasn't seen, and the tab then shows that one" {

@@ -1,21 +1,25 @@
 import json
-import test_tabs { css, open_tab }
+import test_tabs { BrowserTab, css, open_tab }
 import ../rules/examples { Example }
+import ../steps { open_with_steps_both_ways }
 
 with test_tabs
 
+// Every number field, after the button that opens its panel if it has one.
+const fields: List<(Text, Text)> = [
+  ("Column 1: 220px", "Size"),
+  ("Row 2: 1fr", "Shares"),
+  ("", "From"),
+  ("", "Gap"),
+  ("", "Margin"),
+  ("", "Min. width"),
+  ("", "Narrowest screen"),
+  ("", "Screen width"),
+]
+
 test "no part of a refused number takes effect, in any field, however it's left" {
   set_time_limit(3m)
-  (opener, field) = each(
-    ("Column 1: 220px", "Size"),
-    ("Row 2: 1fr", "Shares"),
-    ("", "From"),
-    ("", "Gap"),
-    ("", "Margin"),
-    ("", "Min. width"),
-    ("", "Narrowest screen"),
-    ("", "Screen width"),
-  )
+  (opener, field) = each(fields)
   tab = open_tab("/")
   before = json.encode(Example.magazine.design())
   tab.store(:local, "design", before)
@@ -28,4 +32,65 @@ test "no part of a refused number takes effect, in any field, however it's left"
       expect tab.stored(:local, "design") == before and tab.value("Screen width") == "1280"
     }
   }
+}
+
+type WayOut = enter | tab_key | escape | click | tap
+
+fn leave(tab: BrowserTab, way: WayOut) {
+  match way {
+    :enter => tab.press("enter")
+    :tab_key => tab.press("tab")
+    :escape => tab.press("escape")
+    :click => tab.click(css("h1"))
+    :tap => tab.tap(css("h1"))
+  }
+}
+
+// Presses Undo or Redo for as long as it can be pressed, and lists the designs that this gives.
+fn designs_by(tab: BrowserTab, button: Str) -> List<Text?> {
+  var designs = List<Text?>()
+  while tab.is_enabled(button) {
+    tab.press_in(button, "enter")
+    designs.push(tab.stored(:local, "design"))
+  }
+
+  designs
+}
+
+test "typing that changes nothing leaves Undo and Redo alone, in any field, however it's left" {
+  set_time_limit(5m)
+  (opener, field) = each(fields)
+  tab = open_with_steps_both_ways()
+  history = (designs_by(tab, "Undo"), designs_by(tab, "Redo"))
+  for way in WayOut.all {
+    tab.press_in("Undo", "enter")
+    for mistake in [some("99999"), some(""), none] {
+      if not tab.is_visible(field) { tab.press_in(opener, "enter") }
+      as_it_was = tab.value(field)
+      tab.type(field, "7")
+      tab.type(field, mistake else as_it_was)
+      leave(tab, way)
+    }
+
+    expect (way, (designs_by(tab, "Undo"), designs_by(tab, "Redo"))) == (way, history)
+  }
+}
+
+test "Undo goes back through just the sizes that a track was left at, however each was left" {
+  set_time_limit(3m)
+  way = each(WayOut.all)
+  tab = open_tab("/")
+  column = css(".along-column .slot:first-child .track")
+  for typed in ["300", "220", "5000", "400", "400", "2.5", "50"] {
+    if not tab.is_visible("Size") { tab.press_in(column, "enter") }
+    tab.type("Size", typed)
+    leave(tab, way)
+  }
+
+  for size in ["400px", "220px", "300px", "220px"] {
+    tab.press_in("Undo", "enter")
+    expect tab.texts(column) == [size]
+  }
+
+  expect tab.is_disabled("Undo")
 }
