@@ -71,6 +71,9 @@ miss a save in the last few milliseconds.
   painted, your `display` applies.
 - Only a misshapen region holds back the CSS. It holds back the preview too, which runs the same
   rules with container queries in place of media queries, and gives each region 48 px of content.
+- Typing that leaves a number as it was, because it's refused or ends on the old value, leaves Undo
+  and Redo as they were. A track's size shows as it's typed, and is one Undo step once it's entered
+  or left. That step includes a choice of fixed or shared that was made just before.
 - A design has up to 12 regions and 6 layouts, and a grid has up to 12 rows and 12 columns.
 - A browser that's killed may lose the last few seconds of edits.
 - If the kept design can't be read, the page says so and shows an example. The next edit moves its

@@ -27,8 +27,9 @@ live store = storage.slot(
 var history = undo.History<Step>.new()
 var last_made_at: Size = 0
 
-// The setting that the latest step adjusted, if that's what it did.
-var last_adjusted: Text? = none
+// Where the step that's still being adjusted began. It's kept out of the history until it's
+// finished, since it may yet come to nothing, and recording it would discard what Redo has.
+var open_step: Step? = none
 
 // Its draft is shown, but isn't saved until it ends.
 var held: Drag? = none
@@ -46,8 +47,8 @@ pub live grid = @layout.grid
 pub live styles = sheet_for(@shown)
 pub live is_dragging = @held is not none
 pub live is_unreadable = @store.is_unreadable
-pub live can_undo = @history.can_undo()
-pub live can_redo = @history.can_redo()
+pub live can_undo = @open_step is not none or @history.can_undo()
+pub live can_redo = @open_step is none and @history.can_redo()
 
 // Makes one change, which is one step for Undo. It calls off any drag that's under way.
 pub fn change<E>(make_change: fn(edit Design) fails E) fails E {
@@ -60,11 +61,17 @@ pub fn change_layout(make_change: fn(edit Layout)) {
   change(it => it.change_layout(@index, make_change))
 }
 
-// Changes in a row to one setting make one step, so that Undo doesn't go back a digit at a time.
-pub fn adjust_layout(setting: Text, make_change: fn(edit Layout)) {
+// Adjustments in a row make one step, so that Undo doesn't go back a digit at a time. If they end
+// where they began, they make none.
+pub fn adjust_layout(make_change: fn(edit Layout)) {
   var next = copy @saved
   next.change_layout(@index, make_change)
-  save(next, adjusted: setting)
+  save_in_open_step(next)
+}
+
+// The next adjustment will begin a step of its own.
+pub fn finish_step() {
+  if @open_step.take() is some(before) { @history.record(before) }
 }
 
 // Returns false if another drag is under way.
@@ -85,12 +92,23 @@ pub fn end_drag(dragger: Dragger) {
 
 pub fn cancel_drag() { @held = none }
 
-fn save(next: Design, adjusted: Text? = none) {
+fn save(next: Design) {
+  finish_step()
+  save_in_open_step(next)
+  finish_step()
+}
+
+fn save_in_open_step(next: Design) {
   cancel_drag()
   if next == @saved { return }
-  if adjusted is none or adjusted != @last_adjusted { @history.record(this_step()) }
-  @last_adjusted = adjusted
-  @last_made_at = @width
+  before = @open_step.take() else this_step()
+  if next == before.design {
+    @last_made_at = before.made_at
+  } else {
+    @last_made_at = @width
+    @open_step = before
+  }
+
   write(next)
 }
 
@@ -112,11 +130,13 @@ fn write(next: Design) {
 
 pub fn step_back() {
   if @is_dragging { return cancel_drag() }
+  finish_step()
   var step = this_step()
   if @history.undo(edit step) { restore(step, @last_made_at) }
 }
 
 pub fn step_forward() {
+  finish_step()
   var step = this_step()
   if @history.redo(edit step) { restore(step, step.made_at) }
 }
@@ -133,11 +153,11 @@ fn restore(step: Step, screen: Size) {
 fn forget_history() {
   cancel_drag()
   @history.clear()
-  @last_adjusted = none
+  @open_step = none
 }
 
 pub fn look_at(screen: Size) {
   cancel_drag()
+  finish_step()
   @width = screen
-  @last_adjusted = none
 }

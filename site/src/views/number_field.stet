@@ -2,7 +2,8 @@
 import widgets/toasts
 
 // With `is_instant` it does so at each key. A field in a popover needs that, since a press
-// elsewhere removes it before the browser has reported its change.
+// elsewhere removes it before the browser has reported its change. `on.finish` says that a new
+// number was entered, or that the focus has left it.
 pub view NumberField(
   label: Str,
   number: Int,
@@ -11,6 +12,7 @@ pub view NumberField(
   unit: Str = "px",
   is_instant: Bool = false,
   on.set: Int,
+  on.finish,
 ) {
   var unfinished: Text? = none
   var before_typing = number
@@ -36,6 +38,15 @@ pub view NumberField(
     }
   }
 
+  fn finish() {
+    if number != @before_typing { on.finish() }
+  }
+
+  fn leave() {
+    @unfinished = none
+    finish()
+  }
+
   <label class="field">
     <span>{label}</span>
     <span class="input">
@@ -46,7 +57,8 @@ pub view NumberField(
         max={most}
         value={@unfinished else "{number}"}
         on.input={note(value)}
-        on.blur={@unfinished = none}
+        on.keydown.enter={finish()}
+        on.blur={leave()}
         on.change={enter(value)}
       />
       <span class="muted">{unit}</span>

@@ -1,5 +1,5 @@
 import json
-import test_tabs { BrowserTab, css, open_tab }
+import test_tabs { BrowserTab, css, open_tab, role }
 import ../rules/examples { Example }
 import ../steps { open_with_steps_both_ways }
 
@@ -65,7 +65,7 @@ test "typing that changes nothing leaves Undo and Redo alone, in any field, howe
   for way in WayOut.all {
     tab.press_in("Undo", "enter")
     for mistake in [some("99999"), some(""), none] {
-      if not tab.is_visible(field) { tab.press_in(opener, "enter") }
+      if not tab.is_visible(role(:field, field)) { tab.press_in(opener, "enter") }
       as_it_was = tab.value(field)
       tab.type(field, "7")
       tab.type(field, mistake else as_it_was)
@@ -82,7 +82,7 @@ test "Undo goes back through just the sizes that a track was left at, however ea
   tab = open_tab("/")
   column = css(".along-column .slot:first-child .track")
   for typed in ["300", "220", "5000", "400", "400", "2.5", "50"] {
-    if not tab.is_visible("Size") { tab.press_in(column, "enter") }
+    if not tab.is_visible(role(:field, "Size")) { tab.press_in(column, "enter") }
     tab.type("Size", typed)
     leave(tab, way)
   }

@@ -50,7 +50,7 @@ pub view TrackSizes(axis: Axis, edges: List<F64>) {
 
 view TrackEditor(title: Str, axis: Axis, index: Size, track: Track) {
   fn resize(to: Track) {
-    editor.adjust_layout(title, it => it.grid.resize_track(axis, index, to))
+    editor.adjust_layout(it => it.grid.resize_track(axis, index, to))
   }
 
   fn duplicate() {
@@ -63,7 +63,8 @@ view TrackEditor(title: Str, axis: Axis, index: Size, track: Track) {
     editor.change_layout(it => it.grid.remove_track(axis, index))
   }
 
-  <div class="track-editor">
+  // A panel that's closed may not have finished its step, so the next to open does.
+  <div class="track-editor" on.mount={editor.finish_step()}>
     <b>{title}</b>
     <div class="segmented" role="group" aria-label="Sizing">
       <button
@@ -89,6 +90,7 @@ view TrackEditor(title: Str, axis: Axis, index: Size, track: Track) {
         most={max_pixels}
         is_instant={true}
         on.set={resize(:fixed(value))}
+        on.finish={editor.finish_step()}
       />
       :share(shares) => <NumberField
         label="Shares"
@@ -98,6 +100,7 @@ view TrackEditor(title: Str, axis: Axis, index: Size, track: Track) {
         most={max_shares}
         is_instant={true}
         on.set={resize(:share(value))}
+        on.finish={editor.finish_step()}
       />
     }
     <div class="row">

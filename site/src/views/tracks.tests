@@ -1,5 +1,5 @@
 import test_tabs { BrowserTab, css, open_tab }
-import ../steps { enter, first_picture, pick_layout, picture }
+import ../steps { enter, first_picture, open_with_steps_both_ways, pick_layout, picture }
 
 with test_tabs
 
@@ -81,6 +81,57 @@ test "a valid size shows as it's typed, and is one step for Undo" {
   expect column_and_gap(tab) == ("220px", "40")
   tab.click("Undo")
   expect column_and_gap(tab) == ("220px", "24")
+}
+
+test "a refused size neither joins two steps nor splits one" {
+  tab = open_tab("/")
+  tab.click("Column 1: 220px")
+  tab.type("Size", "300")
+  tab.click(css("h1"))
+  tab.click("Column 2: 1fr")
+  tab.click("Fixed size")
+  for typed in ["5000", "150"] { enter(tab, "Size", typed) }
+  tab.click("Undo")
+  expect tab.texts(css(".along-column .track")) == ["300px", "1fr", "1fr", "280px"]
+}
+
+test "the arrows in a size make one step, or none if they end where they began" {
+  tab = open_tab("/")
+  tab.click("Column 1: 220px")
+  for key in ["up", "down"] { tab.press_in("Size", key) }
+  expect tab.is_disabled("Undo")
+  for key in ["up", "up"] { tab.press(key) }
+  expect tab.value("Size") == "222"
+  tab.click("Undo")
+  expect tab.is_visible("Column 1: 220px") and tab.is_disabled("Undo")
+}
+
+test "a valid size does away with Redo, as any change does" {
+  tab = open_with_steps_both_ways()
+  tab.click("Column 1: 220px")
+  tab.type("Size", "300")
+  tab.click(css("h1"))
+  expect tab.is_disabled("Redo")
+  tab.press("ctrl+shift+z")
+  expect tab.is_visible("Column 1: 300px") and picture(tab) == "hhhh/maas/haas/mfff"
+}
+
+test "after a refused size, Undo still goes to the layout that it changes" {
+  tab = open_tab("/")
+  enter(tab, "Gap", "40")
+  pick_layout(tab, "Phone")
+  tab.click("Row 1: 72px")
+  enter(tab, "Size", "5000")
+  tab.click("Undo")
+  expect (tab.value("Layout name"), tab.value("Gap")) == ("Desktop", "24")
+}
+
+test "Undo forgets a size that's being typed once another tab changes the design" {
+  (first, second) = (open_tab("/"), open_tab("/"))
+  first.click("Column 1: 220px")
+  first.type("Size", "300")
+  enter(second, "Gap", "40")
+  expect column_and_gap(first) == ("300px", "40") and first.is_disabled("Undo")
 }
 
 test "regions stretch over a new track, and shrink with a removed one" {
