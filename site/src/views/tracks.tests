@@ -1,4 +1,6 @@
+import json
 import test_tabs { BrowserTab, css, open_tab }
+import ../rules/examples { Example }
 import ../steps { enter, first_picture, open_with_steps_both_ways, pick_layout, picture }
 
 with test_tabs
@@ -132,6 +134,15 @@ test "Undo forgets a size that's being typed once another tab changes the design
   first.type("Size", "300")
   enter(second, "Gap", "40")
   expect column_and_gap(first) == ("300px", "40") and first.is_disabled("Undo")
+}
+
+test "a refused size doesn't bring back one that another tab has replaced" {
+  tab = open_tab("/")
+  newer = json.encode(Example.dashboard.design())
+  tab.store(:local, "design", newer, is_heard: false)
+  tab.click("Column 1: 220px")
+  enter(tab, "Size", "5000")
+  expect column_and_gap(tab) == ("200px", "16") and tab.is_disabled("Undo")
 }
 
 test "regions stretch over a new track, and shrink with a removed one" {
