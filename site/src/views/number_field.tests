@@ -94,3 +94,19 @@ test "Undo goes back through just the sizes that a track was left at, however ea
 
   expect tab.is_disabled("Undo")
 }
+
+test "a refused number leaves what another tab saved during the typing, in any field" {
+  set_time_limit(3m)
+  (opener, field) = each(fields)
+  tab = open_tab("/")
+  if not opener.is_empty() { tab.press_in(opener, "enter") }
+  tab.type(field, "")
+
+  var design = Example.dashboard.design()
+  design.change_layout(2, it => it.grid.resize_track(:row, 1, :share(4)))
+  newer = json.encode(design)
+  tab.store(:local, "design", newer, is_heard: each(true, false))
+  for _ in 0..5 { tab.press("2") }
+  tab.press("enter")
+  expect tab.stored(:local, "design") == newer and tab.is_disabled("Undo")
+}
