@@ -22,12 +22,15 @@ pub view NumberField(
     if least <= entered <= most { entered } else { none }
   }
 
-  fn note(typed: Str) {
-    if @unfinished is none { @before_typing = number }
-    @unfinished = typed
+  // The first digits of a number that's refused have taken effect, and have to be taken back.
+  fn outcome_of(typed: Str) -> Int { number_in(typed) else @before_typing }
 
-    // The first digits of a number that's refused have taken effect, and have to be taken back.
-    if is_instant { on.set(number_in(typed) else @before_typing) }
+  fn note(typed: Str) {
+    // A number that didn't come from this typing, such as another tab's, is the one to go back to.
+    is_from_typing = @unfinished is some(so_far) and outcome_of(so_far) == number
+    if not is_from_typing { @before_typing = number }
+    @unfinished = typed
+    if is_instant { on.set(outcome_of(typed)) }
   }
 
   fn enter(typed: Str) {
