@@ -1,5 +1,6 @@
 // Finds the smallest change that turns a misshapen region into one solid rectangle.
 import ./grid { Cell, Grid, RegionId }
+import ./regions { Region }
 import ./shape { Rect, fills, is_left_out, is_misshapen, is_solid, shape_of }
 
 // The grid once the region has been given the whole rectangle, and erased everywhere else.
@@ -156,6 +157,23 @@ pub fn Repair.summary(self) -> Text {
   }
 
   parts.join(" and ")
+}
+
+// How many cells a repair takes from another region.
+pub data Loss { region: Region, cells: Int }
+
+// `grid` is the one that the repair was offered for. The losses are in the order of `regions`.
+pub fn Repair.losses(self, grid: Grid, regions: [Region]) -> List<Loss> {
+  regions
+    .map(region => Loss { region, cells: @added.count(cell => grid.owner(cell) == region.id) })
+    .filter(loss => loss.cells > 0)
+}
+
+// Gives a phrase such as "2 cells from header, 1 cell from menu and 1 cell from sidebar".
+pub fn describe_losses(losses: [Loss]) -> Text? {
+  var parts = losses.map(it => "{it.cells.with_noun("cell", "cells")} from {it.region.name}")
+  last = try parts.pop()
+  if parts.is_empty() { last } else { "{parts.join(", ")} and {last}" }
 }
 
 fn cost(grid: Grid, id: RegionId, rect: Rect, cells: [Cell]) -> Int {

@@ -5,7 +5,7 @@ import ../rules/grid { Grid }
 import ../rules/layouts { Widths, max_breakpoint }
 import ../rules/order { Jump, read_as_seen }
 import ../rules/regions { Region }
-import ../rules/repair { repair_for }
+import ../rules/repair { describe_losses, repair_for }
 import ../rules/sizing { reserved_width }
 import ../state/editor
 import ../state/painter
@@ -100,7 +100,11 @@ view Misshapen(index: Size, grid: Grid, region: Region) {
 
   <p>
     <b>"{region.name} isn’t one solid rectangle. "</b>
-    if @offer is some(offer) { "The smallest repair {offer.summary()}." }
+    if @offer is some(offer) {
+      "The smallest repair {offer.summary()}."
+      losses = offer.losses(grid, editor.saved.regions.all)
+      if describe_losses(losses) is some(taken) { " It takes {taken}." }
+    }
   </p>
 
   mended = @offer else return

@@ -1,6 +1,7 @@
 import json
 import test_tabs { BrowserTab, css, open_tab }
 import ../rules/examples { Example }
+import ../rules/pictures { grid_of }
 import ../steps { cell, enter, pick_layout, picture, stroke }
 
 with test_tabs
@@ -116,6 +117,52 @@ test "a repair is outlined, and then does what it said" {
   tab.click("Repair header")
   expect picture(tab) == "hhhh/maas/maa./mfff"
   expect tab.count(css(".is-error")) == 0 and tab.count(css(".outline")) == 0
+}
+
+// In the picture, "a" is the header, "b" the menu, "c" the article and "d" the sidebar.
+fn open_magazine_painted(desktop: Str) -> BrowserTab {
+  var design = Example.magazine.design()
+  design.change_layout(2, it => it.grid = grid_of(desktop))
+  tab = open_tab("/")
+  tab.store(:local, "design", json.encode(design))
+  tab
+}
+
+test "a repair says whose cell it takes, and then takes it" {
+  tab = open_magazine_painted("aad/ccd/ccc/ccc")
+  expect tab.texts(css(".is-error p")) == [
+    "article isn’t one solid rectangle. The smallest repair adds 1 cell. It takes 1 cell from sidebar.",
+  ]
+  tab.click("Repair article")
+  expect picture(tab) == "hhs/aaa/aaa/aaa"
+}
+
+fn article_repair(tab: BrowserTab) -> Text? {
+  headline = "article isn’t one solid rectangle. "
+  tab.texts(css(".is-error p")).filter_map(text => text.strip_prefix(headline)).first()
+}
+
+test "the regions that lose cells are named in reading order" {
+  tab = open_magazine_painted("baad/bccd/cccc")
+  expect article_repair(tab)
+    == "The smallest repair adds 2 cells. It takes 1 cell from menu and 1 cell from sidebar."
+
+  tab.press_in("Move sidebar", "space")
+  for key in ["up", "up", "space"] { tab.press(key) }
+  expect tab.texts(css(".swatch .name")) == ["header", "sidebar", "menu", "article", "footer"]
+  expect article_repair(tab)
+    == "The smallest repair adds 2 cells. It takes 1 cell from sidebar and 1 cell from menu."
+}
+
+test "misshapen regions that lose cells are named too, each with its own count" {
+  tab = open_magazine_painted("cccccc/caabdc/cc.ccc/cccccc/abd..c")
+  expect article_repair(tab)
+    == "The smallest repair adds 5 cells and erases 1 cell. "
+      + "It takes 2 cells from header, 1 cell from menu and 1 cell from sidebar."
+}
+
+test "a repair that takes nobody's cells says no more" {
+  expect article_repair(open_magazine_painted("ccc/c.c/ccc")) == "The smallest repair adds 1 cell."
 }
 
 test "following one layout's order puts the others out of order" {
