@@ -28,6 +28,7 @@ keys, and the example "A tangle to mend" has every kind of finding.
 | Each screen width belongs to exactly one layout. | Each whole width from 0 up is in one layout, whatever is split, moved or removed. It gets that layout's part of the sheet, and no other. | The media queries, and that fractional widths have no gap either. |
 | A region that's left out of a layout is reported, and explicitly hidden there. | It's listed as left out, and the sheet hides it, exactly when it has no cell there. | The `display: none !important`, and that it holds against your own styles. |
 | A misshapen region is offered the smallest repair. | It's listed, and always has a repair. That leaves it solid, and neither wipes out another region nor bends a solid one. No other such rectangle changes fewer cells. The cells that it's said to add and erase are those that it does. | How ties are settled. |
+| A repair takes from other regions exactly the cells that it says it takes. | The regions that it lists are exactly the others that lose cells, in the order in which they were passed, and each one's count is the number that it loses. | That the page passes the layout's grid and the reading order, and the sentence that it writes. |
 | The widths at which a region is too narrow are found. | Measured from the layout's own columns, gaps and margins, a solid region is listed exactly when it's too narrow at some checked whole width. The range has all those widths and no others, and the width quoted is the region's at the first of them, rounded down. A grid that overflows is listed in the same way. | That a browser sizes columns as the claims do. |
 | There's a warning when visual order departs from reading order. | There's one exactly when some two painted regions are seen out of order. Each step of the reading order that goes backward has its own, and every warning names two regions that really are out of order. | Making the reading order follow a layout. |
 | The list of checks can be trusted. | It has each of the findings above, under the right layout. It has none that's false and none twice, and the most serious come first. | Which are warnings and which are notes, their wording, and their buttons. |

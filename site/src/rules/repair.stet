@@ -165,8 +165,31 @@ pub data Loss { region: Region, cells: Int }
 // `grid` is the one that the repair was offered for. The losses are in the order of `regions`.
 pub fn Repair.losses(self, grid: Grid, regions: [Region]) -> List<Loss> {
   regions
-    .map(region => Loss { region, cells: @added.count(cell => grid.owner(cell) == region.id) })
-    .filter(loss => loss.cells > 0)
+    .filter(region => @taken_from(grid, region.id) > 0)
+    .map(region => Loss { region, cells: @taken_from(grid, region.id) })
+}
+
+fn Repair.taken_from(self, grid: Grid, other: RegionId) -> Int {
+  grid.cells().count(cell => grid.owner(cell) == other and @added.has(cell))
+}
+
+spec fn cells_lost(before: Grid, after: Grid, id: RegionId) -> Int {
+  before.cells().count(cell => before.owner(cell) == id and after.owner(cell) != id)
+}
+
+// A repair takes from other regions exactly the cells that it says it takes.
+pub proof fn losses_are_exact(grid: Grid, id: RegionId, regions: [Region], offer: Repair) {
+  require repair_for(grid, id) == offer
+
+  spec losses = offer.losses(grid, regions)
+  claim every loss in losses { loss.cells == cells_lost(grid, offer.after, loss.region.id) }
+  claim losses.map(loss => loss.region)
+    == regions.filter(other => other.id != id and cells_lost(grid, offer.after, other.id) > 0)
+
+  prove every other: RegionId {
+    offer.taken_from(grid, other)
+      == if other == id { 0 } else { cells_lost(grid, offer.after, other) }
+  }
 }
 
 // Gives a phrase such as "2 cells from header, 1 cell from menu and 1 cell from sidebar".
