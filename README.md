@@ -66,6 +66,20 @@ miss a save in the last few milliseconds.
 - Each region has a minimum width. Widths are checked from 320 px up unless you change that, and a
   misshapen region's are checked once it's solid. The CSS clears the body's margin, since the widths
   are for a grid that fills the window.
+- A row that fits its content is as tall as that needs, and at least its least height (0 to 4000 px).
+  Leftover height goes to the sharing rows, or else stays empty below the last row. A region that
+  spans a sharing row grows that, and leaves its fitting rows alone. Columns can't fit their content.
+- A fixed row that's made to fit takes its size as its least height, and a sharing one starts at 0. A
+  fitting row that's made fixed takes its least height as its size, or 80 px if that's 0.
+- A sharing column whose share would be less than its least width (0 to 4000 px) gets that width, and
+  the others divide what remains by the same rule. Changing its shares keeps the least width, and
+  making it fixed drops it. Least widths count toward a grid that doesn't fit.
+- On a screen that's wider than its layout's maximum page width (1 to 4000 px, margins included), the
+  page is laid out as on a screen of that width, and centered. So a region can be too narrow on every
+  wider screen, and a grid that doesn't fit its maximum fits on none. The ruler and the preview reach
+  at least 320 px past the last layout's start and its maximum.
+- A file is refused if one of those settings is out of range, or on a track that can't have it. A
+  design that was saved before there were any opens with the same checks and the same CSS.
 - The checks don't allow for a scrollbar. Where that matters, add about 15 px to a minimum width.
 - A left-out region stays hidden whatever `display` your styles give it, before or after the CSS, by
   any selector or in a `style` attribute. Only your own `!important` can bring it back. Where it's
