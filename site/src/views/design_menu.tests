@@ -92,3 +92,27 @@ test "a file that isn't a design changes nothing" {
   expect tab.is_visible("“mine.json” isn’t a design that this page can read.")
   expect tab.is_disabled("Undo")
 }
+
+// What the page wrote before there were fitting rows, least widths or maximums.
+const earlier_file: Str = embed "../../test/earlier/magazine.json"
+const earlier_css: Str = embed "../../test/earlier/magazine.css"
+
+test "a magazine that was saved or kept earlier has the rows, checks and CSS that it had" {
+  tab = open_tab("/")
+  if each("saved", "kept") == "saved" {
+    open_file(tab, earlier_file)
+  } else {
+    tab.store(:local, "design", earlier_file)
+    tab.reload()
+  }
+
+  expect tab.texts(css(".along-row .track")) == ["96px", "1fr", "1fr", "88px"]
+  expect tab.texts(css(".finding p")) == [
+    "article is seen before menu, but read after it. Tab and screen readers will jump back.",
+    "sidebar is too narrow at 600–723 px. It needs 220 px, and gets as little as 178 px.",
+    "sidebar is left out of Phone. The CSS hides it there.",
+  ]
+  tab.click("Download")
+  tab.click("Save")
+  expect tab.downloads().map(file => file.text()) == [earlier_css, earlier_file]
+}
