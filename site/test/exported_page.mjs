@@ -4,14 +4,13 @@
 import assert from "node:assert/strict";
 import { withTab } from "./support/chromium.mjs";
 import { designs } from "./support/designs.mjs";
+import { filesFor, paste } from "./support/painter.mjs";
 
 // No row has to grow for its text on a screen this tall.
 const screenHeight = 3000;
 
 // Chromium rounds each track to a 64th of a pixel, and there are up to twelve.
 const rounding = 12 / 64;
-
-const paste = (css, html) => `<!doctype html><style>${css}</style>${html}`;
 
 // Ways in which a designer can give every region a display, short of !important.
 const ownStyles = {
@@ -24,30 +23,6 @@ const ownStyles = {
   "in an attribute": (css, html, hers) =>
     paste(css, html.replaceAll(` class="page-`, ` style="${hers}" class="page-`)),
 };
-
-// Runs in the painter, and returns each file that Download hands to the browser.
-async function downloadAll() {
-  async function waitFor(find) {
-    while (!find()) await new Promise((resume) => setTimeout(resume, 10));
-    return find();
-  }
-
-  const files = {};
-  const makeAddress = URL.createObjectURL;
-  for (const part of ["CSS", "HTML", "Whole page"]) {
-    const button = (label) =>
-      [...document.querySelectorAll(".output button")].find((it) => it.textContent === label);
-    (await waitFor(() => button(part))).click();
-    await waitFor(() => button(part).ariaSelected === "true");
-
-    let file;
-    URL.createObjectURL = (blob) => makeAddress((file = blob));
-    button("Download").click();
-    files[part] = await (await waitFor(() => file)).text();
-  }
-
-  return files;
-}
 
 // Runs in a blank page, and returns the regions' boxes on each screen. A hidden region has none.
 async function measure(html, screens, height) {
@@ -133,14 +108,10 @@ async function checkSidebar(tab, { CSS, HTML }) {
 
 await withTab(process.env.SITE, async (tab, painter) => {
   // A first visit shows the magazine.
-  await tab.visit(painter);
-  await checkSidebar(tab, await tab.run(downloadAll));
+  await checkSidebar(tab, await filesFor(tab, painter));
 
   for (const [name, design] of Object.entries(designs)) {
-    await tab.visit(painter);
-    await tab.run((text) => localStorage.setItem("design", text), JSON.stringify(design));
-    await tab.visit(painter);
-    const files = await tab.run(downloadAll);
+    const files = await filesFor(tab, painter, design);
 
     // Nothing is added to the files, so that they have to be right by themselves.
     await checkPage(tab, design, `The CSS for ${name}`, paste(files.CSS, files.HTML));

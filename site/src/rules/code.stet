@@ -49,7 +49,7 @@ fn block_css(block: Block, regions: [Region], target: Target) -> Text {
     "{target.query} ({condition(block.widths)}) \{",
     "  .page \{",
     "    grid-template-columns: {layout.grid.columns.map(column_size).join(" ")};",
-    "    grid-template-rows: {layout.grid.rows.map(row => row.label()).join(" ")};",
+    "    grid-template-rows: {layout.grid.rows.map(row_size).join(" ")};",
     "    grid-template-areas:",
     "      {area_rows(layout.grid, regions).join("\n      ")};",
     "    gap: {layout.gap}px;",
@@ -72,6 +72,11 @@ fn condition(widths: Widths) -> Text {
 // A bare 1fr would stretch to fit a long word, and the widths that were checked wouldn't hold.
 fn column_size(track: Track) -> Text {
   if track is :share(_) { "minmax(0, {track.label()})" } else { track.label() }
+}
+
+// With auto in place of max-content, a fitting row would stretch over the leftover height.
+fn row_size(track: Track) -> Text {
+  if track is :fit(least) { "minmax({least}px, max-content)" } else { track.label() }
 }
 
 // The names are padded so that the columns line up.

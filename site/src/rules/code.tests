@@ -62,6 +62,13 @@ test "the rules place each region, and hide the one that's left out" {
   ]
 }
 
+test "a fitting row has its least height, and grows only for its content" {
+  var design = small_design()
+  design.change_layout(1, it => it.grid.resize_track(:row, 0, :fit(64)))
+  expect css(sheet_of(design), :window)
+    .contains("grid-template-rows: minmax(64px, max-content) 80px;")
+}
+
 test "a figure loses the margins that browsers give it" {
   expect css(sheet_of(Example.dashboard.design()), :window)
     .contains(`.page-chart { grid-area: chart; margin: 0; }`)

@@ -40,6 +40,21 @@ test "a file that breaks a rule is refused" {
   expect read_design(text.replace(right, wrong)) is none
 }
 
+// Whether a design opens if it has just this column and this row.
+fn opens_with(column: Str, row: Str) -> Bool {
+  grid = `{"columns":["column"],"rows":["row"],"owners":[[null]]}`
+  text = `{"regions":{"all":[]},"layouts":{"all":[{"name":"Only","grid":GRID}],"starts":[0]}}`
+  read_design(text.replace("GRID", grid.replace(`"column"`, column).replace(`"row"`, row)))
+    is not none
+}
+
+test "a file may have a fitting row with a least height in range, but no fitting column" {
+  even = `{"share":1}`
+  expect opens_with(even, `{"fit":0}`) and opens_with(even, `{"fit":4000}`)
+  expect not opens_with(even, each(`{"fit":-1}`, `{"fit":4001}`, `{"fixed":80,"fit":80}`))
+  expect not opens_with(`{"fit":0}`, even)
+}
+
 test "a damaged file is refused, or else can be checked and written out" (at: u16, byte: u8) {
   var bytes = json.encode(Example.magazine.design()).into_bytes()
   bytes[at % bytes.size] = "0123456789-,]}\"a".bytes[byte % 16]

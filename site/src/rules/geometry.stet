@@ -2,12 +2,19 @@
 import ./grid { Cell }
 import ./track { Track }
 
+// A row that fits is drawn as if it had this much content, and the preview gives it as much.
+const content_height = 48
+
+fn drawn_pixels(track: Track) -> Int {
+  if track is :fit(least) { max(least, content_height) } else { track.least() }
+}
+
 // The edges before, between and after the tracks, on a screen that has `room` pixels for them.
 // They only roughly follow the true sizes, since even a thin track has to be easy to paint.
 pub fn edges_of(tracks: [Track], room: Int) -> List<F64> {
-  leftover = F64(max(1, room - tracks.sum(track => track.pixels())))
+  leftover = F64(max(1, room - tracks.sum(drawn_pixels)))
   one_share = leftover / F64(max(1, tracks.sum(track => track.shares())))
-  sizes = tracks.map(track => F64(track.pixels()) + one_share * F64(track.shares()))
+  sizes = tracks.map(track => F64(drawn_pixels(track)) + one_share * F64(track.shares()))
 
   count = F64(tracks.size)
   least = min(11.0, 96.0 / count)

@@ -20,6 +20,14 @@ pub spec fn comes_before(a: Cell, b: Cell) -> Bool {
   a.row < b.row or (a.row == b.row and a.column < b.column)
 }
 
+// A column can't fit its content, since its width couldn't then be checked.
+pub fn suits(track: Track, axis: Axis) -> Bool {
+  match track {
+    :fixed(_) | :share(_) => true
+    :fit(_) => axis is :row
+  }
+}
+
 pub type Grid {
   pub readonly columns: List<Track>,
   pub readonly rows: List<Track>,
@@ -28,11 +36,13 @@ pub type Grid {
   claim 1 <= @columns.size <= max_tracks and 1 <= @rows.size <= max_tracks
   claim @owners.size == @rows.size
   claim every line in @owners { line.size == @columns.size }
+  claim every column in @columns { suits(column, :column) }
 
 pub Grid is Json
 
 pub fn Grid.new(take columns: List<Track>, take rows: List<Track>) -> Grid {
   require 1 <= columns.size <= max_tracks and 1 <= rows.size <= max_tracks
+  require every column in columns { suits(column, :column) }
   claim every cell: Cell { result.owner(cell) is none }
 
   owners = List.filled(rows.size, List<RegionId?>.filled(columns.size, none))
@@ -137,7 +147,7 @@ spec fn is_cut(before: Grid, after: Grid, axis: Axis, index: Size) -> Bool {
 }
 
 pub fn Grid.resize_track(edit self, axis: Axis, index: Size, track: Track) {
-  require index < @tracks(axis).size
+  require index < @tracks(axis).size and suits(track, axis)
   claim @tracks(axis) == (old self).tracks(axis).with_item_at(index, track)
   claim @tracks(other_axis(axis)) == (old self).tracks(other_axis(axis))
   claim @owners == old @owners

@@ -18,6 +18,7 @@ spec fn free_space(layout: Layout, screen: Int) -> Int {
 spec fn column_parts(track: Track, per_pixel: Int, free: Int) -> Int {
   match track {
     :fixed(pixels) => pixels * per_pixel
+    :fit(least) => least * per_pixel
     :share(shares) => shares * free
   }
 }
@@ -45,8 +46,7 @@ pub spec fn overflows(layout: Layout, screen: Int) -> Bool {
 // Measuring a column at a time comes to the same as adding up the pixels and the shares first.
 proof fn columns_add_up(columns: [Track], per_pixel: Int, free: Int) {
   claim columns.sum(track => column_parts(track, per_pixel, free))
-    == columns.sum(track => track.pixels()) * per_pixel
-      + columns.sum(track => track.shares()) * free
+    == columns.sum(track => track.least()) * per_pixel + columns.sum(track => track.shares()) * free
 
   if columns.size > 0 { columns_add_up(columns[..columns.size - 1], per_pixel, free) }
 }
@@ -61,7 +61,7 @@ pub fn reserved_width(layout: Layout) -> Int {
 
   columns = layout.grid.columns
   reserved =
-    2 * layout.margin + layout.gap * (columns.size - 1) + columns.sum(track => track.pixels())
+    2 * layout.margin + layout.gap * (columns.size - 1) + columns.sum(track => track.least())
   prove every screen: Int { overflows(layout, screen) == (screen < reserved) } by {
     columns_add_up(columns, parts_per_pixel(layout), free_space(layout, screen))
     prove free_space(layout, screen) == max(0, screen - reserved)
@@ -82,7 +82,7 @@ pub fn sizing_of(layout: Layout, rect: Rect) -> Sizing {
 
   spanned = layout.grid.columns[rect.left..rect.right + 1]
   sizing = Sizing {
-    fixed: layout.gap * (spanned.size - 1) + spanned.sum(track => track.pixels()),
+    fixed: layout.gap * (spanned.size - 1) + spanned.sum(track => track.least()),
     shares: spanned.sum(track => track.shares()),
     all_shares: max(1, layout.grid.columns.sum(track => track.shares())),
     reserved: reserved_width(layout),

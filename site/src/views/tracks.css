@@ -17,8 +17,11 @@
   border-radius: 6px;
   font-size: 0.7rem;
   font-weight: 600;
+  line-height: 0.95;
+  white-space: normal;
 }
 .slot :global(.track.fixed) { border: 1px solid transparent; background: var(--accent); }
+.slot :global(.track.fitting) { background: var(--accent); }
 .slot :global(.track:is(:hover, [aria-expanded="true"])) { border: 1px solid var(--foreground); }
 .along-row span { writing-mode: vertical-rl; rotate: 180deg; }
 

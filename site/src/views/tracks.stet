@@ -18,6 +18,18 @@ table first_fixed_size(axis: Axis) -> Track {
 
 fn is_full(axis: Axis) -> Bool { editor.grid.tracks(axis).size == max_tracks }
 
+// A fitting row's least height carries over, as its size does on the way there.
+fn made_fixed(track: Track, axis: Axis) -> Track {
+  if track is :fit(least) and least > 0 { :fixed(least) } else { first_fixed_size(axis) }
+}
+
+fn has_least_size(track: Track) -> Bool { track is not :fixed(_) and track.least() > 0 }
+
+fn spoken(track: Track) -> Text {
+  sizing = if track is :fit(_) { "fit the content" } else { track.label() }
+  if has_least_size(track) { "{sizing}, at least {track.least()}px" } else { sizing }
+}
+
 pub view TrackSizes(axis: Axis, edges: List<F64>) {
   <div class="tracks along-{axis.name}">
     for index, track in editor.grid.tracks(axis) key index {
@@ -26,10 +38,16 @@ pub view TrackSizes(axis: Axis, edges: List<F64>) {
         <Popover
           class="track plain"
           class.fixed={track is :fixed(_)}
-          aria-label="{title}: {track.label()}"
+          class.fitting={track is :fit(_)}
+          aria-label="{title}: {spoken(track)}"
           popup_label={title}
         >
-          view label() { <span>{track.label()}</span> }
+          view label() {
+            <span>
+              {track.label()}
+              if has_least_size(track) { " ≥{track.least()}px" }
+            </span>
+          }
           <TrackEditor title={title} axis={axis} index={index} track={track}/>
         </Popover>
       </div>
@@ -70,17 +88,26 @@ view TrackEditor(title: Str, axis: Axis, index: Size, track: Track) {
       <button
         class="small"
         aria-pressed={track is :fixed(_)}
-        on.click={if track is :share(_) { resize(first_fixed_size(axis)) }}
+        on.click={if track is not :fixed(_) { resize(made_fixed(track, axis)) }}
       >
         "Fixed size"
       </button>
       <button
         class="small"
         aria-pressed={track is :share(_)}
-        on.click={if track is :fixed(_) { resize(:share(1)) }}
+        on.click={if track is not :share(_) { resize(:share(1)) }}
       >
         "Share the leftover"
       </button>
+      if axis is :row {
+        <button
+          class="small"
+          aria-pressed={track is :fit(_)}
+          on.click={resize(:fit(track.least()))}
+        >
+          "Fit the content"
+        </button>
+      }
     </div>
     match track {
       :fixed(pixels) => <NumberField
@@ -102,6 +129,7 @@ view TrackEditor(title: Str, axis: Axis, index: Size, track: Track) {
         on.set={resize(:share(value))}
         on.finish={editor.finish_step()}
       />
+      :fit(least) => <LeastField least={least} on.set={resize(:fit(value))}/>
     }
     <div class="row">
       <button class="small" disabled={is_full(axis)} on.click={duplicate()}>
@@ -112,4 +140,16 @@ view TrackEditor(title: Str, axis: Axis, index: Size, track: Track) {
       </button>
     </div>
   </div>
+}
+
+view LeastField(least: Int, on.set: Int) {
+  <NumberField
+    label="At least"
+    number={least}
+    least={0}
+    most={max_pixels}
+    is_instant={true}
+    on.set={on.set(value)}
+    on.finish={editor.finish_step()}
+  />
 }

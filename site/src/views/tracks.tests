@@ -193,3 +193,52 @@ test "a grid has from one to twelve tracks each way" {
   tab.click("Row 1: 88px")
   expect tab.is_disabled("Remove")
 }
+
+fn row_labels(tab: BrowserTab) -> List<Text> { tab.texts(css(".along-row .track")) }
+
+fn open_dashboard() -> BrowserTab {
+  tab = open_tab("/")
+  tab.store(:local, "design", json.encode(Example.dashboard.design()))
+  tab
+}
+
+test "a row that's made to fit starts at its fixed size, or at 0, and its label says so" {
+  tab = open_dashboard()
+  for row in ["Row 1: 72px", "Row 3: 3fr"] {
+    tab.click(row)
+    tab.click("Fit the content")
+    tab.press("escape")
+  }
+
+  expect row_labels(tab) == ["fit ≥72px", "140px", "fit", "2fr"]
+  expect tab.is_visible("Row 1: fit the content, at least 72px")
+  tab.click("Row 3: fit the content")
+  expect tab.value("At least") == "0"
+  enter(tab, "At least", "4000")
+  tab.click("Fit the content")
+  enter(tab, "At least", "4001")
+  expect tab.is_visible("“At least” takes a whole number from 0 to 4000.")
+  expect row_labels(tab)[2] == "fit ≥4000px"
+}
+
+test "a fitting row that's made fixed takes its least height, if it has one" {
+  (least, choice, label) = each(
+    ("150", "Fixed size", "150px"),
+    ("0", "Fixed size", "80px"),
+    ("150", "Share the leftover", "1fr"),
+  )
+  tab = open_dashboard()
+  tab.click("Row 1: 72px")
+  tab.click("Fit the content")
+  enter(tab, "At least", least)
+  tab.click(choice)
+  expect row_labels(tab)[0] == label
+}
+
+test "only a row can fit its content" {
+  (track, can_fit) =
+    each(("Row 2: 1fr", true), ("Column 2: 1fr", false), ("Column 1: 220px", false))
+  tab = open_tab("/")
+  tab.click(track)
+  expect tab.is_visible("Fit the content") == can_fit
+}

@@ -1,15 +1,16 @@
 // Designs as the page saves them. A picture such as "aab/a.b" is read as in rules/pictures.tests.
 
-const px = (fixed) => ({ fixed });
-const fr = (share) => ({ share });
+export const px = (fixed) => ({ fixed });
+export const fr = (share) => ({ share });
+export const fit = (least) => ({ fit: least });
 
-function layout(name, columns, rows, picture, gap, margin) {
+export function layout(name, columns, rows, picture, gap, margin) {
   const ownerOf = (letter) => (letter === "." ? null : letter.charCodeAt(0) - "a".charCodeAt(0));
   const owners = picture.split("/").map((line) => [...line].map(ownerOf));
   return { name, grid: { columns, rows, owners }, gap, margin };
 }
 
-function design(parts, layoutsByStart) {
+export function design(parts, layoutsByStart) {
   return {
     regions: { all: parts.map(([name, tag, least_width], id) => ({ id, name, tag, least_width })) },
     layouts: { all: Object.values(layoutsByStart), starts: Object.keys(layoutsByStart).map(Number) },
@@ -17,7 +18,7 @@ function design(parts, layoutsByStart) {
   };
 }
 
-const article = [
+export const article = [
   ["header", "header", 240],
   ["menu", "nav", 160],
   ["article", "main", 300],
@@ -29,10 +30,15 @@ const tags = ["header", "nav", "main", "article", "section", "figure", "aside", 
 const twelve = (make) => Array.from({ length: 12 }, (_, index) => make(index));
 const diagonal = twelve((row) => twelve((at) => (at === row ? "abcdefghijkl"[at] : ".")).join(""));
 
+// Random choices that the seed repeats.
+export function chooser(seed) {
+  const below = (count) => (seed = (seed * 48271) % 2147483647) % count;
+  return { below, oneOf: (choices) => choices[below(choices.length)] };
+}
+
 // Any elements, tracks and spacing. Each region has a row to itself, or is left out.
 function drawnDesign(seed) {
-  const below = (count) => (seed = (seed * 48271) % 2147483647) % count;
-  const oneOf = (choices) => choices[below(choices.length)];
+  const { below, oneOf } = chooser(seed);
   const track = () => oneOf([px(1), px(10), px(90), px(333), fr(1), fr(1), fr(2), fr(3)]);
   const parts = [..."abcdef"].map((name) => [name, oneOf(tags), 0]);
 
