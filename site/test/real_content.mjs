@@ -36,6 +36,21 @@ async function pagesFor(tab, painter, opened) {
   );
 }
 
+const heights = (boxes, ...names) => names.map((name) => boxes[name].height);
+
+// A first visit shows the magazine.
+async function checkMagazine(tab, painter) {
+  for (const at of await pagesFor(tab, painter)) {
+    const phone = await at(375, { article: 2000, menu: 144 });
+    assert.deepEqual(heights(phone, "header", "menu", "footer"), [72, 144, 72]);
+    assert.equal(phone.footer.top - phone.menu.bottom, 16);
+    assert.deepEqual(heights(await at(375), "menu", "article"), [64, 512]);
+
+    const desktop = await at(1280, { menu: 1000, footer: 150 });
+    assert.deepEqual(heights(desktop, "header", "menu", "article", "footer"), [96, 1000, 826, 150]);
+  }
+}
+
 async function checkLeftoverStaysEmpty(tab, painter) {
   const only = layout("Only", [fr(1)], [fit(0), fit(0), fit(100)], "a/./e", 16, 16);
   for (const at of await pagesFor(tab, painter, design(article, { 0: only }))) {
@@ -90,6 +105,7 @@ async function checkDrawnRows(tab, painter, seed) {
 }
 
 await withTab(process.env.SITE, async (tab, painter) => {
+  await checkMagazine(tab, painter);
   await checkLeftoverStaysEmpty(tab, painter);
   for (let seed = 1; seed <= 12; seed++) await checkDrawnRows(tab, painter, seed);
 });

@@ -4,6 +4,7 @@ import ./findings
 import ./names { NameError }
 import ./pictures { picture_of }
 import ./sheet
+import ./track { Track }
 
 test "a new region takes a removed one's id, but none of its paint" {
   var design = Example.magazine.design()
@@ -20,6 +21,16 @@ test "two regions can't have one name" {
   regions.rename(1, "menu")
   regions.move(0, 2)
   expect regions.all.map(region => region.name).join(" ") == "menu article header sidebar footer"
+}
+
+test "the magazine's rows fit or share, and no other example has one that fits" (example: Example) {
+  rows = example.design().layouts.all.flat_map(layout => layout.grid.rows)
+  if example is :magazine {
+    expect rows.filter(row => row is not :share(_))
+      == [72, 64, 72, 88, 64, 80, 96, 88].map(least => Track.fit(least))
+  } else {
+    expect not rows.any(row => row is :fit(_))
+  }
 }
 
 test "every example reads back" (example: Example) {

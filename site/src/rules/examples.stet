@@ -36,30 +36,30 @@ fn magazine() -> Design {
   phone = Sketch {
     columns: [:share(1), :share(1)],
     rows: [
-      (:fixed(72), "header  header"),
+      (:fit(72), "header  header"),
       (:share(1), "article article"),
-      (:fixed(64), "menu    menu"),
-      (:fixed(72), "footer  footer"),
+      (:fit(64), "menu    menu"),
+      (:fit(72), "footer  footer"),
     ],
   }
 
   tablet = Sketch {
     columns: [:share(1), :share(1), :share(1)],
     rows: [
-      (:fixed(88), "header  header  header"),
-      (:fixed(64), "menu    menu    menu"),
+      (:fit(88), "header  header  header"),
+      (:fit(64), "menu    menu    menu"),
       (:share(1), "article article sidebar"),
-      (:fixed(80), "footer  footer  footer"),
+      (:fit(80), "footer  footer  footer"),
     ],
   }
 
   desktop = Sketch {
     columns: [:fixed(220), :share(1), :share(1), :fixed(280)],
     rows: [
-      (:fixed(96), "header header  header  header"),
+      (:fit(96), "header header  header  header"),
       (:share(1), "menu   article article sidebar"),
       (:share(1), "menu   article article sidebar"),
-      (:fixed(88), "menu   footer  footer  footer"),
+      (:fit(88), "menu   footer  footer  footer"),
     ],
     spacing: 24,
   }

@@ -9,6 +9,7 @@ with test_tabs
 const fields: List<(Text, Text)> = [
   ("Column 1: 220px", "Size"),
   ("Row 2: 1fr", "Shares"),
+  ("Row 1: fit the content, at least 96px", "At least"),
   ("", "From"),
   ("", "Gap"),
   ("", "Margin"),
@@ -103,6 +104,7 @@ test "a refused number leaves what another tab saved during the typing, in any f
   tab.type(field, "")
 
   var design = Example.dashboard.design()
+  design.change_layout(2, it => it.grid.resize_track(:row, 0, :fit(30)))
   design.change_layout(2, it => it.grid.resize_track(:row, 1, :share(4)))
   newer = json.encode(design)
   tab.store(:local, "design", newer, is_heard: each(true, false))

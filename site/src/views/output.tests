@@ -19,7 +19,7 @@ test "the CSS follows the painting, and hides an erased region in that layout" {
     `@media (width >= 1024px) {`,
     `  .page {`,
     `    grid-template-columns: 220px minmax(0, 1fr) minmax(0, 1fr) 280px;`,
-    `    grid-template-rows: 96px 1fr 1fr 88px;`,
+    `    grid-template-rows: minmax(96px, max-content) 1fr 1fr minmax(88px, max-content);`,
     `    grid-template-areas:`,
     `      "header header  header  header"`,
     `      ".      article article sidebar"`,

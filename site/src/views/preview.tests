@@ -45,8 +45,9 @@ test "the browser gives each region the width that was worked out for it" {
 test "the article still shows under a header that's taller than the frame" {
   tab = open_tab("/")
   enter(tab, "Screen width", "390")
-  tab.click("Row 1: 72px")
-  enter(tab, "Size", "900")
+  tab.click("Row 1: fit the content, at least 72px")
+  tab.click(each("Fixed size", "Fit the content"))
+  enter(tab, css(".track-editor input"), "900")
   expect tab.bounding_boxes(css(".mock")).count(box => box.height > 10.0) == 4
 }
 
@@ -72,6 +73,20 @@ test "every painted region has its fixed height, or else room for some content" 
       expect if row is :fixed(pixels) { height == F64(pixels) } else { height >= 40.0 }
     }
   }
+}
+
+test "a fitting row has its least height or its 48 px of content, and none of the leftover" {
+  var design = Example.magazine.design()
+  for index, least in [0, 47, 49, 200] {
+    design.change_layout(0, it => it.grid.resize_track(:row, index, :fit(least)))
+  }
+
+  tab = open_tab("/")
+  tab.store(:local, "design", json.encode(design))
+  enter(tab, "Screen width", "390")
+  scale = 390.0 / tab.bounding_box(css(".screen")).width
+  boxes = tab.bounding_boxes(css(".mock")).sorted_by(box => box.y)
+  expect boxes.map(box => (box.height * scale).round()) == [48.0, 48.0, 49.0, 200.0]
 }
 
 test "dragging the edge resizes the screen, and the painter follows" {

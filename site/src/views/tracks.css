@@ -17,12 +17,11 @@
   border-radius: 6px;
   font-size: 0.7rem;
   font-weight: 600;
-  line-height: 0.95;
-  white-space: normal;
 }
 .slot :global(.track.fixed) { border: 1px solid transparent; background: var(--accent); }
 .slot :global(.track.fitting) { background: var(--accent); }
 .slot :global(.track:is(:hover, [aria-expanded="true"])) { border: 1px solid var(--foreground); }
+.has-least { inline-size: min-content; font-size: 0.62rem; line-height: 1; text-align: center; white-space: normal; }
 .along-row span { writing-mode: vertical-rl; rotate: 180deg; }
 
 .add-track {
@@ -42,3 +41,6 @@
 .add-row { grid-area: add-row; }
 
 .track-editor { display: grid; gap: 0.7rem; }
+
+/* A row's three choices don't fit side by side. */
+.along-row .segmented { display: grid; }

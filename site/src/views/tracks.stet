@@ -43,7 +43,7 @@ pub view TrackSizes(axis: Axis, edges: List<F64>) {
           popup_label={title}
         >
           view label() {
-            <span>
+            <span class.has-least={has_least_size(track)}>
               {track.label()}
               if has_least_size(track) { " ≥{track.least()}px" }
             </span>

@@ -1,5 +1,5 @@
 import json
-import test_tabs { BrowserTab, css, open_tab }
+import test_tabs { BrowserTab, css, open_tab, role }
 import ../rules/examples { Example }
 import ../steps { enter, first_picture, open_with_steps_both_ways, pick_layout, picture }
 
@@ -17,10 +17,11 @@ test "a track can be fixed, or share the leftover space" {
   tab.click("Fixed size")
   enter(tab, "Size", "150")
   expect tab.texts(css(".along-column .track")) == ["3fr", "1fr", "1fr", "280px"]
-  expect tab.texts(css(".along-row .track")) == ["96px", "150px", "1fr", "88px"]
+  expect tab.texts(css(".along-row .track")) == ["fit ≥96px", "150px", "1fr", "fit ≥88px"]
 
   tab.click("Undo")
-  expect tab.texts(css(".track")) == ["3fr", "1fr", "1fr", "280px", "96px", "1fr", "1fr", "88px"]
+  expect tab.texts(css(".track"))
+    == ["3fr", "1fr", "1fr", "280px", "fit ≥96px", "1fr", "1fr", "fit ≥88px"]
 }
 
 test "a size is kept if its panel is closed by a click elsewhere" {
@@ -122,8 +123,8 @@ test "after a refused size, Undo still goes to the layout that it changes" {
   tab = open_tab("/")
   enter(tab, "Gap", "40")
   pick_layout(tab, "Phone")
-  tab.click("Row 1: 72px")
-  enter(tab, "Size", "5000")
+  tab.click("Row 1: fit the content, at least 72px")
+  enter(tab, "At least", "5000")
   tab.click("Undo")
   expect (tab.value("Layout name"), tab.value("Gap")) == ("Desktop", "24")
 }
@@ -185,12 +186,12 @@ test "a grid has from one to twelve tracks each way" {
   tab = open_tab("/")
   for _ in 4..12 { tab.click("Add a column") }
   expect tab.is_disabled("Add a column")
-  for size in ["96px", "1fr", "1fr"] {
+  for size in ["fit the content, at least 96px", "1fr", "1fr"] {
     tab.click("Row 1: {size}")
     tab.click("Remove")
   }
 
-  tab.click("Row 1: 88px")
+  tab.click("Row 1: fit the content, at least 88px")
   expect tab.is_disabled("Remove")
 }
 
@@ -241,4 +242,11 @@ test "only a row can fit its content" {
   tab = open_tab("/")
   tab.click(track)
   expect tab.is_visible("Fit the content") == can_fit
+}
+
+test "a row's panel has room for its three choices on a phone" {
+  tab = open_tab("/")
+  tab.resize(360, 740)
+  tab.tap("Row 2: 1fr")
+  expect not tab.overflows_horizontally(role(:dialog))
 }
