@@ -71,7 +71,11 @@ fn condition(widths: Widths) -> Text {
 
 // A bare 1fr would stretch to fit a long word, and the widths that were checked wouldn't hold.
 fn column_size(track: Track) -> Text {
-  if track is :share(_) { "minmax(0, {track.label()})" } else { track.label() }
+  match track {
+    :share(_) => "minmax(0, {track.label()})"
+    :share_at_least(_, least) => "minmax({least}px, {track.label()})"
+    else => track.label()
+  }
 }
 
 // With auto in place of max-content, a fitting row would stretch over the leftover height.

@@ -66,6 +66,21 @@ test "a file may have a fitting row with a least height in range, but no fitting
   expect not opens_with(`{"fit":0}`, even)
 }
 
+test "a file may have a least width in range, but only on a sharing column" {
+  even = `{"share":1}`
+  expect opens_with(`{"share_at_least":[24,4000]}`, even)
+  expect not opens_with(even, `{"share_at_least":[1,200]}`)
+  expect not opens_with(
+    each(
+      `{"share_at_least":[1,-1]}`,
+      `{"share_at_least":[1,4001]}`,
+      `{"share_at_least":[25,200]}`,
+      `{"fixed":[80,200]}`,
+    ),
+    even,
+  )
+}
+
 test "a damaged file is refused, or else can be checked and written out" (at: u16, byte: u8) {
   var bytes = json.encode(Example.magazine.design()).into_bytes()
   bytes[at % bytes.size] = "0123456789-,]}\"a".bytes[byte % 16]

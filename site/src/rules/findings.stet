@@ -174,9 +174,9 @@ fn check_region(design: Design, index: Size, region: Region) -> Finding? {
     :left_out => :hidden(region)
     :misshapen => :misshapen(region)
     :solid(rect) => {
-      size = sizing.sizing_of(layout, rect)
-      screens = try size.too_narrow(region.least_width, try checked_screens(design, index))
-      :narrow(Squeeze { region, screens, smallest: size.width_at(screens.from) })
+      checked = try checked_screens(design, index)
+      screens = try sizing.too_narrow(layout, rect, region.least_width, checked)
+      :narrow(Squeeze { region, screens, smallest: sizing.width_at(layout, rect, screens.from) })
     }
   }
 }

@@ -12,9 +12,10 @@ fn drawn_pixels(track: Track) -> Int {
 // The edges before, between and after the tracks, on a screen that has `room` pixels for them.
 // They only roughly follow the true sizes, since even a thin track has to be easy to paint.
 pub fn edges_of(tracks: [Track], room: Int) -> List<F64> {
-  leftover = F64(max(1, room - tracks.sum(drawn_pixels)))
+  unshared = tracks.filter(track => track.shares() == 0)
+  leftover = F64(max(1, room - unshared.sum(drawn_pixels)))
   one_share = leftover / F64(max(1, tracks.sum(track => track.shares())))
-  sizes = tracks.map(track => F64(drawn_pixels(track)) + one_share * F64(track.shares()))
+  sizes = tracks.map(track => max(F64(drawn_pixels(track)), one_share * F64(track.shares())))
 
   count = F64(tracks.size)
   least = min(11.0, 96.0 / count)

@@ -24,6 +24,7 @@ pub spec fn comes_before(a: Cell, b: Cell) -> Bool {
 pub fn suits(track: Track, axis: Axis) -> Bool {
   match track {
     :fixed(_) | :share(_) => true
+    :share_at_least(_, _) => axis is :column
     :fit(_) => axis is :row
   }
 }
@@ -37,12 +38,14 @@ pub type Grid {
   claim @owners.size == @rows.size
   claim every line in @owners { line.size == @columns.size }
   claim every column in @columns { suits(column, :column) }
+  claim every row in @rows { suits(row, :row) }
 
 pub Grid is Json
 
 pub fn Grid.new(take columns: List<Track>, take rows: List<Track>) -> Grid {
   require 1 <= columns.size <= max_tracks and 1 <= rows.size <= max_tracks
   require every column in columns { suits(column, :column) }
+  require every row in rows { suits(row, :row) }
   claim every cell: Cell { result.owner(cell) is none }
 
   owners = List.filled(rows.size, List<RegionId?>.filled(columns.size, none))

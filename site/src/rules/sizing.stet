@@ -3,129 +3,121 @@ import ./layouts { Layout, Widths }
 import ./shape { Rect }
 import ./track { Track }
 
-// The claims measure a grid as CSS does, a column at a time, and share no helper with the code.
-// They count in parts of a pixel, one for each share, so that nothing is rounded.
-spec fn parts_per_pixel(layout: Layout) -> Int {
-  max(1, layout.grid.columns.sum(track => if track is :share(shares) { shares } else { 0 }))
-}
+// The size of one share is `pixels` divided by `parts`. Columns are measured in such parts of a
+// pixel, so that nothing is rounded.
+data Share { pixels: Int, parts: Int } where pixels >= 0 and parts >= 1
 
-spec fn free_space(layout: Layout, screen: Int) -> Int {
-  columns = layout.grid.columns
-  fixed = columns.sum(track => if track is :fixed(pixels) { pixels } else { 0 })
-  max(0, screen - 2 * layout.margin - layout.gap * (columns.size - 1) - fixed)
-}
+const no_share = Share { pixels: 0, parts: 1 }
 
-spec fn column_parts(track: Track, per_pixel: Int, free: Int) -> Int {
+// The claims measure a grid a column at a time, and share no helper with the code.
+spec fn column_parts(track: Track, share: Share) -> Int {
   match track {
-    :fixed(pixels) => pixels * per_pixel
-    :fit(least) => least * per_pixel
-    :share(shares) => shares * free
+    :fixed(pixels) => pixels * share.parts
+    :fit(least) => least * share.parts
+    :share(shares) => shares * share.pixels
+    :share_at_least(shares, least) => max(shares * share.pixels, least * share.parts)
   }
 }
 
 // The width of some neighboring columns, with the gaps between them.
-spec fn parts_across(layout: Layout, columns: [Track], screen: Int) -> Int {
-  (per_pixel, free) = (parts_per_pixel(layout), free_space(layout, screen))
-  gaps = layout.gap * (columns.size - 1)
-  gaps * per_pixel + columns.sum(track => column_parts(track, per_pixel, free))
+spec fn parts_across(layout: Layout, columns: [Track], share: Share) -> Int {
+  layout.gap * (columns.size - 1) * share.parts + columns.sum(track => column_parts(track, share))
 }
 
-// On this screen, the rectangle is less than `least` pixels wide.
+// With a share of this size, the columns stay between the margins.
+spec fn has_room(layout: Layout, screen: Int, share: Share) -> Bool {
+  parts_across(layout, layout.grid.columns, share) <= (screen - 2 * layout.margin) * share.parts
+}
+
+// On this screen, the rectangle is less than `least` pixels wide. A share is as large as there's
+// room for, or else nothing, so that's to say that no such share gives it enough.
 pub spec fn gets_less(layout: Layout, rect: Rect, screen: Int, least: Int) -> Bool {
-  rect.fits(layout.grid)
-    and parts_across(layout, layout.grid.columns[rect.left..rect.right + 1], screen)
-      < least * parts_per_pixel(layout)
+  rect.fits(layout.grid) and every share: Share {
+    if share == no_share or has_room(layout, screen, share) {
+      parts_across(layout, layout.grid.columns[rect.left..rect.right + 1], share)
+        < least * share.parts
+    }
+  }
 }
 
-// The columns are wider than the room between the margins.
+// The columns are wider than the room between the margins, even with nothing to share.
 pub spec fn overflows(layout: Layout, screen: Int) -> Bool {
-  room = screen - 2 * layout.margin
-  parts_across(layout, layout.grid.columns, screen) > room * parts_per_pixel(layout)
+  not has_room(layout, screen, no_share)
 }
 
-// Measuring a column at a time comes to the same as adding up the pixels and the shares first.
-proof fn columns_add_up(columns: [Track], per_pixel: Int, free: Int) {
-  claim columns.sum(track => column_parts(track, per_pixel, free))
-    == columns.sum(track => track.least()) * per_pixel + columns.sum(track => track.shares()) * free
+fn least_of(columns: [Track]) -> Int { columns.sum(track => track.least()) }
+fn shares_of(columns: [Track]) -> Int { columns.sum(track => track.shares()) }
+fn gaps_in(layout: Layout, columns: [Track]) -> Int { layout.gap * (columns.size - 1) }
+fn spacing(layout: Layout) -> Int { 2 * layout.margin + gaps_in(layout, layout.grid.columns) }
 
-  if columns.size > 0 { columns_add_up(columns[..columns.size - 1], per_pixel, free) }
+fn parts_of(columns: [Track], share: Share) -> Int {
+  columns.sum(track => max(track.least() * share.parts, track.shares() * share.pixels))
 }
 
-// A region gets `fixed` pixels, and `shares` out of `all_shares` of the width beyond `reserved`.
-pub data Sizing { fixed: Int, shares: Int, all_shares: Int, reserved: Int }
-  where shares >= 0 and all_shares >= 1
+// Its share would be less than its least width, so it gets that instead.
+fn is_held(track: Track, share: Share) -> Bool {
+  track.shares() * share.pixels < track.least() * share.parts
+}
 
-// The width that the margins, the gaps and the fixed columns take, whatever the screen.
+// The share at which these columns come to `width`. Each round sets aside the columns that are held
+// at their least widths, and has the others divide what remains, until no more are held.
+fn share_filling(columns: [Track], width: Int) -> Share {
+  require width > least_of(columns) and shares_of(columns) > 0
+  claim parts_of(columns, result) == width * result.parts
+
+  var share = Share { pixels: width, parts: shares_of(columns) }
+  loop {
+    next = Share {
+      pixels: width - columns.sum(track => if is_held(track, share) { track.least() } else { 0 }),
+      parts: columns.sum(track => if is_held(track, share) { 0 } else { track.shares() }),
+    }
+
+    if next == share { return share }
+    share = next
+  }
+}
+
+// The width that the margins, the gaps, the fixed columns and the least widths take, whatever the
+// screen.
 pub fn reserved_width(layout: Layout) -> Int {
   claim every screen: Int { overflows(layout, screen) == (screen < result) }
 
-  columns = layout.grid.columns
-  reserved =
-    2 * layout.margin + layout.gap * (columns.size - 1) + columns.sum(track => track.least())
-  prove every screen: Int { overflows(layout, screen) == (screen < reserved) } by {
-    columns_add_up(columns, parts_per_pixel(layout), free_space(layout, screen))
-    prove free_space(layout, screen) == max(0, screen - reserved)
-    prove parts_per_pixel(layout) == max(1, columns.sum(track => track.shares()))
-    cases screen < reserved
-  }
-
-  reserved
+  spacing(layout) + least_of(layout.grid.columns)
 }
 
-pub fn sizing_of(layout: Layout, rect: Rect) -> Sizing {
+// The rectangle's width, rounded down.
+pub fn width_at(layout: Layout, rect: Rect, screen: Int) -> Int {
+  require rect.fits(layout.grid)
+  claim every least: Int { gets_less(layout, rect, screen, least) == (result < least) }
+
+  columns = layout.grid.columns
+  spanned = columns[rect.left..rect.right + 1]
+  room = screen - spacing(layout)
+  has_leftover = room > least_of(columns) and shares_of(columns) > 0
+  share = if has_leftover { share_filling(columns, room) } else { no_share }
+  gaps_in(layout, spanned) + parts_of(spanned, share) / share.parts
+}
+
+// Exactly those of the screens on which the rectangle has less than `least` pixels.
+pub fn too_narrow(layout: Layout, rect: Rect, least: Int, screens: Widths) -> Widths? {
   require rect.fits(layout.grid)
   claim every screen: Int {
-    every least: Int {
-      is_narrower(result, screen, least) == gets_less(layout, rect, screen, least)
-    }
-  }
-
-  spanned = layout.grid.columns[rect.left..rect.right + 1]
-  sizing = Sizing {
-    fixed: layout.gap * (spanned.size - 1) + spanned.sum(track => track.least()),
-    shares: spanned.sum(track => track.shares()),
-    all_shares: max(1, layout.grid.columns.sum(track => track.shares())),
-    reserved: reserved_width(layout),
-  }
-
-  prove parts_per_pixel(layout) == sizing.all_shares
-  prove every screen: Int {
-    parts_across(layout, spanned, screen)
-      == sizing.fixed * sizing.all_shares + max(0, screen - sizing.reserved) * sizing.shares
-  } by {
-    columns_add_up(spanned, parts_per_pixel(layout), free_space(layout, screen))
-    prove free_space(layout, screen) == max(0, screen - sizing.reserved)
-  }
-
-  sizing
-}
-
-// Both sides are multiplied by `all_shares`, so that nothing is rounded.
-spec fn is_narrower(sizing: Sizing, screen: Int, least: Int) -> Bool {
-  leftover = max(0, screen - sizing.reserved)
-  sizing.fixed * sizing.all_shares + leftover * sizing.shares < least * sizing.all_shares
-}
-
-// The region's width, rounded down.
-pub fn Sizing.width_at(self, screen: Int) -> Int {
-  claim not is_narrower(self, screen, result) and is_narrower(self, screen, result + 1)
-
-  @fixed + max(0, screen - @reserved) * @shares / @all_shares
-}
-
-// Exactly those of the screens on which the region has less than `least` pixels.
-pub fn Sizing.too_narrow(self, least: Int, screens: Widths) -> Widths? {
-  claim every screen: Int {
     (result is some(found) and found.has(screen))
-      == (screens.has(screen) and is_narrower(self, screen, least))
+      == (screens.has(screen) and gets_less(layout, rect, screen, least))
   }
 
-  if @fixed >= least { return none }
-  if @shares == 0 { return screens }
-  below(@reserved + ((least - @fixed) * @all_shares).ceil_div(@shares), screens)
+  columns = layout.grid.columns
+  spanned = columns[rect.left..rect.right + 1]
+  wanted = least - gaps_in(layout, spanned)
+  if least_of(spanned) >= wanted { return none }
+  if shares_of(spanned) == 0 { return screens }
+
+  // It's wide enough once the whole grid has room for the share that it needs.
+  share = share_filling(spanned, wanted)
+  below(spacing(layout) + parts_of(columns, share).ceil_div(share.parts), screens)
 }
 
-// The screens that are too small for the layout's fixed parts.
+// The screens that are too small for what the layout reserves.
 pub fn overflowing(layout: Layout, screens: Widths) -> Widths? {
   claim every screen: Int {
     (result is some(found) and found.has(screen))

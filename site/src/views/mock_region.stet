@@ -1,7 +1,7 @@
 // One region of the preview, with stand-in content that suits its element.
 import ../rules/regions { Region, Tag }
 import ../rules/shape { shape_of }
-import ../rules/sizing { sizing_of }
+import ../rules/sizing { width_at }
 import ../state/editor
 import ./colors { hue_of }
 
@@ -15,7 +15,7 @@ table pieces_in(tag: Tag) -> Int {
 
 pub view MockRegion(region: Region) {
   live width: Int? = match shape_of(editor.grid, region.id) {
-    :solid(rect) => sizing_of(editor.layout, rect).width_at(editor.width)
+    :solid(rect) => width_at(editor.layout, rect, editor.width)
     else => none
   }
 

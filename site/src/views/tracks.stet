@@ -119,7 +119,7 @@ view TrackEditor(title: Str, axis: Axis, index: Size, track: Track) {
         on.set={resize(:fixed(value))}
         on.finish={editor.finish_step()}
       />
-      :share(shares) => <NumberField
+      :share(shares) | :share_at_least(shares, _) => <NumberField
         label="Shares"
         unit="fr"
         number={shares}
