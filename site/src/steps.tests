@@ -48,3 +48,10 @@ pub fn picture(tab: BrowserTab) -> Text {
 
   letters
 }
+
+// Opens a track's panel, enters one of its sizes, and closes it.
+pub fn resize_track(tab: BrowserTab, track: Str, field: Str, size: Str) {
+  tab.click(track)
+  enter(tab, field, size)
+  tab.press("escape")
+}

@@ -43,8 +43,17 @@ async function measure(html, screens, height) {
 function stretch(tracks, indexes, room, { gap, margin }) {
   const sum = (numbers) => numbers.reduce((a, b) => a + b, 0);
   const taken = 2 * margin + gap * (tracks.length - 1) + sum(tracks.map((it) => it.fixed ?? 0));
-  const oneShare = Math.max(0, room - taken) / sum(tracks.map((it) => it.share ?? 0));
-  const steps = tracks.map((it) => (it.fixed ?? it.share * oneShare) + gap);
+  const shares = tracks.map((it) => it.share ?? it.share_at_least?.[0] ?? 0);
+  const oneShare = Math.max(0, room - taken) / sum(shares);
+
+  // A column whose share would be less than its least width gets that, and the others start again.
+  const short = tracks.findIndex((it, at) => shares[at] * oneShare < it.share_at_least?.[1]);
+  if (short >= 0) {
+    const held = tracks.with(short, { fixed: tracks[short].share_at_least[1] });
+    return stretch(held, indexes, room, { gap, margin });
+  }
+
+  const steps = tracks.map((it, at) => (it.fixed ?? shares[at] * oneShare) + gap);
   return [margin + sum(steps.slice(0, indexes[0])), sum(indexes.map((at) => steps[at])) - gap];
 }
 

@@ -62,13 +62,7 @@ view FindingRow(entry: Entry) {
         :misshapen(region) => <Misshapen index={entry.index} grid={layout.grid} region={region}/>
         :narrow(squeeze) => <Narrow index={entry.index} squeeze={squeeze}/>
         :jump(jump) => <OutOfOrder index={entry.index} jump={jump}/>
-        :overflow(widths) => {
-          <p>
-            <b>"The grid doesn’t fit the screen at {widths.label()}. "</b>
-            "Its fixed columns and spacing take {reserved_width(layout)} px."
-          </p>
-          <StartLater index={entry.index} tight={widths}/>
-        }
+        :overflow(widths) => <Overflow index={entry.index} widths={widths}/>
         :hidden(region) => <p>
           <b>"{region.name} is left out of {layout.name}. "</b>"The CSS hides it there."
         </p>
@@ -115,6 +109,18 @@ view Misshapen(index: Size, grid: Grid, region: Region) {
     <Thumbnail grid={mended.after}/>
     <button class="primary small" on.click={apply(mended.after)}>"Repair {region.name}"</button>
   </div>
+}
+
+view Overflow(index: Size, widths: Widths) {
+  layout = @layouts.all[index]
+  has_least_width = layout.grid.columns.any(track => track is :share_at_least(_, _))
+  columns = if has_least_width { "fixed columns, least widths" } else { "fixed columns" }
+
+  <p>
+    <b>"The grid doesn’t fit the screen at {widths.label()}. "</b>
+    "Its {columns} and spacing take {reserved_width(layout)} px."
+  </p>
+  <StartLater index={index} tight={widths}/>
 }
 
 view Narrow(index: Size, squeeze: Squeeze) {

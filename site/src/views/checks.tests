@@ -1,8 +1,10 @@
 import json
 import test_tabs { BrowserTab, css, open_tab }
 import ../rules/examples { Example }
+import ../rules/layouts { Layout, Layouts }
 import ../rules/pictures { grid_of }
-import ../steps { cell, enter, pick_layout, picture, stroke }
+import ../rules/track { Track }
+import ../steps { cell, enter, pick_layout, picture, resize_track, stroke }
 
 with test_tabs
 
@@ -213,4 +215,53 @@ test "every finding can be cleared" {
 
   expect tab.is_visible(all_clear)
   expect tab.count(css(".tight")) == 0
+}
+
+fn about_width(tab: BrowserTab) -> List<Text> {
+  tab.texts(css(".finding p")).filter(text => text.contains(" px"))
+}
+
+// The captions' widths in reading order, on one screen.
+fn widths_at(tab: BrowserTab, screen: Int) -> Text {
+  enter(tab, "Screen width", "{screen}")
+  tab.texts(css(".caption span")).join(", ")
+}
+
+test "a least width can clear one region's warning, and squeeze another" {
+  tab = open_tab("/")
+  pick_layout(tab, "Tablet")
+  resize_track(tab, "Column 3: 1fr", "At least", "220")
+  expect about_width(tab).is_empty() and tab.count(css(".tight")) == 0
+  expect widths_at(tab, 600) == "568 px, 568 px, 332 px, 220 px, 568 px"
+  expect widths_at(tab, 1000) == "968 px, 968 px, 640 px, 312 px, 968 px"
+
+  resize_track(tab, "Column 3: 1fr, at least 220px", "At least", "300")
+  expect about_width(tab)
+    == ["article is too narrow at 600–627 px. It needs 280 px, and gets as little as 252 px."]
+  (ruler, stripes) = (tab.bounding_box(css("#ruler")), tab.bounding_box(css(".tight")))
+  expect (stripes.width * 1920.0 / ruler.width).round() == 28.0
+  tab.click("Start Tablet at 628 px")
+  expect about_width(tab).is_empty()
+}
+
+test "least widths count toward a grid that doesn't fit" {
+  var grid = grid_of("bdc")
+  for at, (shares, least) in [(1, 300), (1, 210), (2, 0)] {
+    grid.resize_track(:column, at, Track.sharing(shares, least))
+  }
+
+  var design = Example.magazine.design()
+  design.layouts = Layouts(Layout { name: "Only", grid, gap: 0, margin: 0 })
+  design.regions.set_least_width(3, 200)
+  design.regions.set_least_width(2, 400)
+  tab = open_tab("/")
+  tab.store(:local, "design", json.encode(design))
+  expect about_width(tab) == [
+    "The grid doesn’t fit the screen at 320–509 px. Its fixed columns, least widths and spacing take 510 px.",
+    "article is too narrow at 320–909 px. It needs 400 px, and gets as little as 0 px.",
+  ]
+
+  // The article is read before the sidebar.
+  expect widths_at(tab, 900) == "300 px, 390 px, 210 px"
+  expect widths_at(tab, 1020) == "300 px, 480 px, 240 px"
 }

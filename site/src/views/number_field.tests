@@ -10,6 +10,7 @@ const fields: List<(Text, Text)> = [
   ("Column 1: 220px", "Size"),
   ("Row 2: 1fr", "Shares"),
   ("Row 1: fit the content, at least 96px", "At least"),
+  ("Column 2: 1fr", "At least"),
   ("", "From"),
   ("", "Gap"),
   ("", "Margin"),

@@ -44,3 +44,4 @@
 
 /* A row's three choices don't fit side by side. */
 .along-row .segmented { display: grid; }
+.track-editor :global(.field > :first-child) { min-width: 3rem; }

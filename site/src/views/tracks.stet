@@ -94,8 +94,8 @@ view TrackEditor(title: Str, axis: Axis, index: Size, track: Track) {
       </button>
       <button
         class="small"
-        aria-pressed={track is :share(_)}
-        on.click={if track is not :share(_) { resize(:share(1)) }}
+        aria-pressed={track.shares() > 0}
+        on.click={if track.shares() == 0 { resize(:share(1)) }}
       >
         "Share the leftover"
       </button>
@@ -119,16 +119,21 @@ view TrackEditor(title: Str, axis: Axis, index: Size, track: Track) {
         on.set={resize(:fixed(value))}
         on.finish={editor.finish_step()}
       />
-      :share(shares) | :share_at_least(shares, _) => <NumberField
-        label="Shares"
-        unit="fr"
-        number={shares}
-        least={1}
-        most={max_shares}
-        is_instant={true}
-        on.set={resize(:share(value))}
-        on.finish={editor.finish_step()}
-      />
+      :share(shares) | :share_at_least(shares, _) => {
+        <NumberField
+          label="Shares"
+          unit="fr"
+          number={shares}
+          least={1}
+          most={max_shares}
+          is_instant={true}
+          on.set={resize(Track.sharing(value, track.least()))}
+          on.finish={editor.finish_step()}
+        />
+        if axis is :column {
+          <LeastField least={track.least()} on.set={resize(Track.sharing(shares, value))}/>
+        }
+      }
       :fit(least) => <LeastField least={least} on.set={resize(:fit(value))}/>
     }
     <div class="row">

@@ -250,3 +250,39 @@ test "a row's panel has room for its three choices on a phone" {
   tab.tap("Row 2: 1fr")
   expect not tab.overflows_horizontally(role(:dialog))
 }
+
+test "a column's least width outlasts a change of shares, but not being fixed" {
+  tab = open_tab("/")
+  tab.click("Column 2: 1fr")
+  expect tab.value("At least") == "0"
+  for key in ["ctrl+a", "2", "0", "0"] { tab.press_in("At least", key) }
+  enter(tab, "Shares", "3")
+  tab.click("Share the leftover")
+  expect tab.texts(css(".along-column .track"))[1] == "3fr ≥200px"
+  expect tab.is_visible("Column 2: 3fr, at least 200px")
+  tab.click("Fixed size")
+  expect not tab.is_visible("At least")
+  tab.click("Share the leftover")
+  expect tab.value("At least") == "0" and tab.is_visible("Column 2: 1fr")
+}
+
+test "shares and a least width are a step each for Undo, and a width of 0 is none" {
+  tab = open_tab("/")
+  tab.click("Column 2: 1fr")
+  for (field, typed) in [("At least", "200"), ("Shares", "3"), ("At least", "0")] {
+    tab.type(field, typed)
+  }
+
+  for label in ["3fr", "3fr ≥200px", "1fr ≥200px"] {
+    expect tab.texts(css(".along-column .track"))[1] == label
+    tab.press_in("Undo", "enter")
+  }
+
+  expect tab.is_visible("Column 2: 1fr") and tab.is_disabled("Undo")
+}
+
+test "a sharing row has no least size" {
+  tab = open_tab("/")
+  tab.click("Row 2: 1fr")
+  expect tab.is_visible("Shares") and not tab.is_visible("At least")
+}

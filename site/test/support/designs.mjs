@@ -2,6 +2,7 @@
 
 export const px = (fixed) => ({ fixed });
 export const fr = (share) => ({ share });
+export const frAtLeast = (share, least) => ({ share_at_least: [share, least] });
 export const fit = (least) => ({ fit: least });
 
 export function layout(name, columns, rows, picture, gap, margin) {
@@ -37,13 +38,15 @@ export function chooser(seed) {
 }
 
 // Any elements, tracks and spacing. Each region has a row to itself, or is left out.
-function drawnDesign(seed) {
+function drawnDesign(seed, isBounded = false) {
   const { below, oneOf } = chooser(seed);
   const track = () => oneOf([px(1), px(10), px(90), px(333), fr(1), fr(1), fr(2), fr(3)]);
+  const bounded = () => frAtLeast(oneOf([1, 1, 2, 24]), 1 + below(oneOf([60, 300])));
+  const column = () => (isBounded && below(2) ? bounded() : track());
   const parts = [..."abcdef"].map((name) => [name, oneOf(tags), 0]);
 
   function drawnLayout() {
-    const columns = Array.from({ length: 1 + below(12) }, track);
+    const columns = Array.from({ length: 1 + below(12) }, column);
     const lines = parts.map(([name]) => {
       const left = below(columns.length);
       const painted = name.repeat(below(columns.length - left + 1));
@@ -90,4 +93,6 @@ export const designs = {
   "one layout": design(article, { 0: layout("Only", [px(200), fr(1)], [fr(1)], "bc", 10, 30) }),
 
   ...Object.fromEntries(twelve((at) => [`drawn design ${at + 1}`, drawnDesign(at + 1)])),
+
+  ...Object.fromEntries([1, 2, 3].map((at) => [`bounded design ${at}`, drawnDesign(at, true)])),
 };
