@@ -65,9 +65,10 @@ function paintedBox({ layouts }, id, screen) {
   const across = [...columns.keys()].filter((column) => owners.some((line) => line[column] === id));
   if (down.length === 0) return null;
 
-  const [x, width] = stretch(columns, across, screen, layout);
+  const page = Math.min(screen, layout.max_width ?? screen);
+  const [x, width] = stretch(columns, across, page, layout);
   const [y, height] = stretch(rows, down, screenHeight, layout);
-  return { x, y, width, height };
+  return { x: x + (screen - page) / 2, y, width, height };
 }
 
 function checkBox(box, painted, where) {

@@ -54,8 +54,12 @@ fn block_css(block: Block, regions: [Region], target: Target) -> Text {
     "      {area_rows(layout.grid, regions).join("\n      ")};",
     "    gap: {layout.gap}px;",
     "    padding: {layout.margin}px;",
-    "  }",
   ]
+  if layout.max_width is some(most) {
+    lines += ["    max-width: {most}px;", "    margin-inline: auto;"]
+  }
+
+  lines.push("  }")
 
   // This has to outrank any display that the designer gives the region, even in a style attribute.
   lines += block.hidden.map(region => "  .page-{region.name} \{ display: none !important; }")

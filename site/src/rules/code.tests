@@ -69,6 +69,15 @@ test "a fitting row has its least height, and grows only for its content" {
     .contains("grid-template-rows: minmax(64px, max-content) 80px;")
 }
 
+test "a maximum width applies in its own layout alone, and centers the page" {
+  var design = small_design()
+  design.change_layout(0, it => it.max_width = 500)
+  sheet = sheet_of(design)
+  expect css(sheet, :window).lines()[19..23]
+    == [`    padding: 16px;`, `    max-width: 500px;`, `    margin-inline: auto;`, `  }`]
+  expect css(sheet, :window).lines().count(line => line.contains("max-width")) == 1
+}
+
 test "a figure loses the margins that browsers give it" {
   expect css(sheet_of(Example.dashboard.design()), :window)
     .contains(`.page-chart { grid-area: chart; margin: 0; }`)

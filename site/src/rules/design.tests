@@ -81,6 +81,13 @@ test "a file may have a least width in range, but only on a sharing column" {
   )
 }
 
+test "a file's maximum page width has to be in range" {
+  (most, is_allowed) = each((0, false), (1, true), (4000, true), (4001, false))
+  text =
+    json.encode(Example.magazine.design()).replace(`"gap":24`, "\"gap\":24,\"max_width\":{most}")
+  expect (read_design(text) is not none) == is_allowed
+}
+
 test "a damaged file is refused, or else can be checked and written out" (at: u16, byte: u8) {
   var bytes = json.encode(Example.magazine.design()).into_bytes()
   bytes[at % bytes.size] = "0123456789-,]}\"a".bytes[byte % 16]

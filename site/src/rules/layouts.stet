@@ -5,12 +5,23 @@ import ./grid { Grid }
 pub const max_layouts = 6
 pub const max_breakpoint = 3840
 pub const max_spacing = 400
+pub const max_page_width = 4000
 
 pub type Breakpoint = Int where 0 <= it <= max_breakpoint
 pub type Spacing = Int where 0 <= it <= max_spacing
+pub type PageWidth = Int where 1 <= it <= max_page_width
 
-// The gap is between tracks, and the margin is around the whole grid.
-pub data Layout { name: Text, grid: Grid, gap: Spacing = 16, margin: Spacing = 16 }
+// The gap is between tracks, and the margin is around the whole grid. The maximum width includes
+// the margins.
+pub data Layout {
+  name: Text,
+  grid: Grid,
+  gap: Spacing = 16,
+  margin: Spacing = 16,
+  max_width: PageWidth? = none,
+}
+
+pub fn Layout.page_width(self, screen: Int) -> Int { min(screen, @max_width else screen) }
 
 // Screen widths that begin at `from` and stop just short of `until`, or go on forever.
 pub data Widths { from: Int, until: Int? }
@@ -107,7 +118,7 @@ pub fn Layouts.unused_name(self) -> Text {
 }
 
 spec fn looks_alike(a: Layout, b: Layout) -> Bool {
-  a.grid == b.grid and a.gap == b.gap and a.margin == b.margin
+  a.grid == b.grid and a.gap == b.gap and a.margin == b.margin and a.max_width == b.max_width
 }
 
 // Starts a new layout at this width, as a copy of the one that had it.

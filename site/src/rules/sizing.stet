@@ -24,9 +24,11 @@ spec fn parts_across(layout: Layout, columns: [Track], share: Share) -> Int {
   layout.gap * (columns.size - 1) * share.parts + columns.sum(track => column_parts(track, share))
 }
 
-// With a share of this size, the columns stay between the margins.
+// With a share of this size, the columns and the margins fit both the screen and any maximum.
 spec fn has_room(layout: Layout, screen: Int, share: Share) -> Bool {
-  parts_across(layout, layout.grid.columns, share) <= (screen - 2 * layout.margin) * share.parts
+  taken = parts_across(layout, layout.grid.columns, share) + 2 * layout.margin * share.parts
+  taken <= screen * share.parts
+    and (layout.max_width is not some(most) or taken <= most * share.parts)
 }
 
 // On this screen, the rectangle is less than `least` pixels wide. A share is as large as there's
@@ -80,9 +82,20 @@ fn share_filling(columns: [Track], width: Int) -> Share {
 // The width that the margins, the gaps, the fixed columns and the least widths take, whatever the
 // screen.
 pub fn reserved_width(layout: Layout) -> Int {
-  claim every screen: Int { overflows(layout, screen) == (screen < result) }
+  claim every screen: Int {
+    overflows(layout, screen) == (layout.page_width(screen) < result)
+  }
 
   spacing(layout) + least_of(layout.grid.columns)
+}
+
+// The layout's maximum width, if that's what keeps its grid from fitting, however wide the screen.
+pub fn exceeded_maximum(layout: Layout) -> Int? {
+  claim (result is not none) == every screen: Int { overflows(layout, screen) }
+  claim result is none or result == layout.max_width
+
+  most = try layout.max_width
+  if reserved_width(layout) > most { most } else { none }
 }
 
 // The rectangle's width, rounded down.
@@ -92,7 +105,7 @@ pub fn width_at(layout: Layout, rect: Rect, screen: Int) -> Int {
 
   columns = layout.grid.columns
   spanned = columns[rect.left..rect.right + 1]
-  room = screen - spacing(layout)
+  room = layout.page_width(screen) - spacing(layout)
   has_leftover = room > least_of(columns) and shares_of(columns) > 0
   share = if has_leftover { share_filling(columns, room) } else { no_share }
   gaps_in(layout, spanned) + parts_of(spanned, share) / share.parts
@@ -114,7 +127,7 @@ pub fn too_narrow(layout: Layout, rect: Rect, least: Int, screens: Widths) -> Wi
 
   // It's wide enough once the whole grid has room for the share that it needs.
   share = share_filling(spanned, wanted)
-  below(spacing(layout) + parts_of(columns, share).ceil_div(share.parts), screens)
+  with_page_under(layout, spacing(layout) + parts_of(columns, share).ceil_div(share.parts), screens)
 }
 
 // The screens that are too small for what the layout reserves.
@@ -126,10 +139,12 @@ pub fn overflowing(layout: Layout, screens: Widths) -> Widths? {
 
   claim if result is some(found) { found.from == screens.from }
 
-  below(reserved_width(layout), screens)
+  with_page_under(layout, reserved_width(layout), screens)
 }
 
-fn below(limit: Int, screens: Widths) -> Widths? {
+// Those of the screens on which the page is less than `limit` pixels wide.
+fn with_page_under(layout: Layout, limit: Int, screens: Widths) -> Widths? {
+  if layout.page_width(limit) < limit { return screens }
   if limit <= screens.from { return none }
   Widths { from: screens.from, until: min(limit, screens.until else limit) }
 }

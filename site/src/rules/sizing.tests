@@ -1,5 +1,6 @@
 import random
 import ./grid { Grid }
+import ./layouts { PageWidth }
 
 // Of the screen, 2 * 15 + 2 * 10 + 200 = 250 pixels are reserved.
 fn layout() -> Layout {
@@ -35,6 +36,19 @@ test "a fixed region is too narrow everywhere or nowhere" {
 expect overflowing(layout(), Widths { from: 200, until: 600 }) == Widths { from: 200, until: 250 }
 expect overflowing(layout(), Widths { from: 250, until: 600 }) is none
 
+test "a maximum ends a region's growth, and can leave it too narrow for good" {
+  expect width_at(Layout { ..layout(), max_width: 850 }, across(1, 1), each(850, 5000)) == 400
+  (most, until) = each((702, 702), (701, 1000), (1, 1000))
+  expect too_narrow(Layout { ..layout(), max_width: most }, across(1, 1), 301, tablet)
+    == Widths { from: 600, until }
+}
+
+test "a grid that's wider than its maximum fits no screen" {
+  (exact, short) = (Layout { ..layout(), max_width: 250 }, Layout { ..layout(), max_width: 249 })
+  expect overflowing(exact, tablet) is none and exceeded_maximum(exact) is none
+  expect overflowing(short, tablet) == tablet and exceeded_maximum(short) == 249
+}
+
 fn bare(take columns: List<Track>) -> Layout {
   Layout { name: "Bare", grid: Grid(columns, [:share(1)]), gap: 0, margin: 0 }
 }
@@ -60,7 +74,8 @@ test "twelve columns can be held one after another" {
 // that width, and the others divide what remains by the same rule.
 fn model_width(drawn: Layout, rect: Rect, screen: Int) -> Int {
   var columns = copy drawn.grid.columns
-  room = screen - 2 * drawn.margin - drawn.gap * (columns.size - 1)
+  page = if drawn.max_width is some(most) and most < screen { Int(most) } else { screen }
+  room = page - 2 * drawn.margin - drawn.gap * (columns.size - 1)
   loop {
     fixed = columns.map(track => if track is :fixed(pixels) { Int(pixels) } else { 0 })
     shares =
@@ -89,7 +104,8 @@ test "widths and too-narrow screens are those of a slow model" (seed: u32) {
 
   left = rng.below(columns.size)
   rect = across(left, left + rng.below(columns.size - left))
-  drawn = Layout { ..bare(columns), gap: rng.below(9), margin: rng.below(9) }
+  max_width = PageWidth.of(rng.below(1200) - 400)
+  drawn = Layout { ..bare(columns), gap: rng.below(9), margin: rng.below(9), max_width }
   least = max(0, model_width(drawn, rect, rng.below(800)) + rng.below(3) - 1)
   found = too_narrow(drawn, rect, least, Widths { from: 0, until: none })
   for screen in 0..900 {

@@ -10,7 +10,7 @@ import ./repair_outline { RepairOutline }
 
 const typical_height = 800
 
-pub live column_edges = edges_of(editor.grid.columns, editor.width)
+pub live column_edges = edges_of(editor.grid.columns, editor.layout.page_width(editor.width))
 pub live row_edges = edges_of(editor.grid.rows, typical_height)
 
 var last_focused = Cell { row: 0, column: 0 }

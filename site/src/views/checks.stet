@@ -6,7 +6,7 @@ import ../rules/layouts { Widths, max_breakpoint }
 import ../rules/order { Jump, read_as_seen }
 import ../rules/regions { Region }
 import ../rules/repair { describe_losses, repair_for }
-import ../rules/sizing { reserved_width }
+import ../rules/sizing { exceeded_maximum, reserved_width }
 import ../state/editor
 import ../state/painter
 import ../state/screens
@@ -117,7 +117,11 @@ view Overflow(index: Size, widths: Widths) {
   columns = if has_least_width { "fixed columns, least widths" } else { "fixed columns" }
 
   <p>
-    <b>"The grid doesn’t fit the screen at {widths.label()}. "</b>
+    if exceeded_maximum(layout) is some(most) {
+      <b>"The grid doesn’t fit its maximum width of {most} px. "</b>
+    } else {
+      <b>"The grid doesn’t fit the screen at {widths.label()}. "</b>
+    }
     "Its {columns} and spacing take {reserved_width(layout)} px."
   </p>
   <StartLater index={index} tight={widths}/>

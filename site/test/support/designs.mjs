@@ -52,7 +52,8 @@ function drawnDesign(seed, isBounded = false) {
       const painted = name.repeat(below(columns.length - left + 1));
       return (".".repeat(left) + painted).padEnd(columns.length, ".");
     });
-    return layout("Drawn", columns, parts.map(track), lines.join("/"), below(30), below(30));
+    const drawn = layout("Drawn", columns, parts.map(track), lines.join("/"), below(30), below(30));
+    return isBounded && below(3) ? { ...drawn, max_width: 60 + below(2000) } : drawn;
   }
 
   const starts = [0, 1 + below(800), 801 + below(3040)];
