@@ -1,12 +1,17 @@
 // Choosing a layout, and changing how the screen widths are divided between the layouts.
-import ../rules/layouts { max_breakpoint }
+import ../rules/layouts { max_breakpoint, max_page_width }
 import ./editor
 
 const room_past_last = 320
-pub const max_width = max_breakpoint + room_past_last
+pub const max_width = max(max_breakpoint, max_page_width) + room_past_last
 
-// Where the ruler ends. It follows the saved design, so that it doesn't stretch during a drag.
-pub live extent = max(1920, (editor.saved.layouts.starts.last() else 0) + room_past_last)
+// These follow the saved design, so that the ruler doesn't stretch during a drag. Any layout but
+// the last is on the ruler in full, whatever its maximum.
+live last_start = editor.saved.layouts.starts.last() else 0
+live last_maximum = editor.saved.layouts.all.last()?.max_width else 0
+
+// Where the ruler ends.
+pub live extent = max(1920, max(@last_start, @last_maximum) + room_past_last)
 
 // Goes to a common device's width, if the layout has one.
 pub fn show_layout(index: Size) {

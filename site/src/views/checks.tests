@@ -265,3 +265,48 @@ test "least widths count toward a grid that doesn't fit" {
   expect widths_at(tab, 900) == "300 px, 390 px, 210 px"
   expect widths_at(tab, 1020) == "300 px, 480 px, 240 px"
 }
+
+test "a maximum can leave a region too narrow on every wider screen" {
+  tab = open_tab("/")
+  enter(tab, "Max. page width", "1200")
+  expect widths_at(tab, 1100) == "1052 px, 220 px, 504 px, 280 px, 808 px"
+  expect widths_at(tab, 1920) == "1152 px, 220 px, 604 px, 280 px, 908 px"
+  tab.click("Paint article")
+  enter(tab, "Min. width", "640")
+  need = "It needs 640 px, and gets as little as 428 px."
+  expect about_width(tab).last() == "article is too narrow at 1024 px and up. {need}"
+  expect not tab.has_text(css(".checks"), "Start Desktop")
+  ruler = tab.bounding_box(css("#ruler"))
+  expect tab.bounding_boxes(css(".tight"))
+      .last()
+      .map(it => (it.width * 1920.0 / ruler.width).round())
+    == 896.0
+
+  for maximum in ["1236", ""] {
+    enter(tab, "Max. page width", maximum)
+    expect about_width(tab).last() == "article is too narrow at 1024–1235 px. {need}"
+    expect tab.is_visible("Start Desktop at 1236 px")
+  }
+}
+
+test "a grid that doesn't fit its maximum says so, and isn't offered a later start" {
+  tab = open_tab("/")
+  narrow = "article is too narrow at 1024 px and up. It needs 280 px, and gets as little as 24 px."
+  enter(tab, "Max. page width", "600")
+  expect about_width(tab)[1..] == [
+    "The grid doesn’t fit its maximum width of 600 px. Its fixed columns and spacing take 620 px.",
+    narrow,
+  ]
+  expect tab.texts(css(".fix")) == ["Read in Phone’s order", "Start Tablet at 724 px"]
+  enter(tab, "Max. page width", "620")
+  expect about_width(tab)[1..] == [narrow]
+
+  // A layout that has another after it has no later start to offer either.
+  pick_layout(tab, "Tablet")
+  resize_track(tab, "Column 3: 1fr", "At least", "700")
+  enter(tab, "Max. page width", "763")
+  expect about_width(tab)[0]
+    == "The grid doesn’t fit its maximum width of 763 px. "
+      + "Its fixed columns, least widths and spacing take 764 px."
+  expect tab.texts(css(".fix")) == ["Read in Phone’s order"]
+}

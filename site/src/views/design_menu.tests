@@ -1,7 +1,7 @@
 import json
 import test_tabs { BrowserTab, css, open_tab }
 import ../rules/examples { Example }
-import ../steps { cell, enter, first_picture, picture }
+import ../steps { cell, enter, first_picture, picture, resize_track }
 
 with test_tabs
 
@@ -115,4 +115,43 @@ test "a magazine that was saved or kept earlier has the rows, checks and CSS tha
   tab.click("Download")
   tab.click("Save")
   expect tab.downloads().map(file => file.text()) == [earlier_css, earlier_file]
+}
+
+// The maximum and the tracks' labels, in Desktop and in the layout from 1600 px.
+fn sizes_in_both(tab: BrowserTab) -> List<Text> {
+  var sizes = List<Text>()
+  for screen in ["1599", "1600"] {
+    enter(tab, "Screen width", screen)
+    sizes.push(
+      "{tab.value("Layout name")} {tab.value("Max. page width")}: {tab.texts(css(".track")).join(", ")}"
+    )
+  }
+
+  sizes
+}
+
+test "least sizes and a maximum are copied, kept in the browser, and saved to a file" {
+  set_time_limit(2m)
+  tab = open_tab("/")
+  enter(tab, "Max. page width", "1200")
+  resize_track(tab, "Column 2: 1fr", "At least", "200")
+  for track in ["Column 2: 1fr, at least 200px", "Row 1: fit the content, at least 96px"] {
+    tab.click(track)
+    tab.click("Duplicate")
+  }
+
+  tab.click("Add a row")
+  enter(tab, "Screen width", "1600")
+  tab.click("New layout from here")
+  columns = "220px, 1fr ≥200px, 1fr ≥200px, 1fr, 280px"
+  rows = "fit ≥96px, fit ≥96px, 1fr, 1fr, fit ≥88px, fit ≥88px"
+  wanted = ["Desktop", "Layout 4"].map(name => "{name} 1200: {columns}, {rows}")
+  expect sizes_in_both(tab) == wanted
+  tab.reload()
+  expect sizes_in_both(tab) == wanted
+
+  tab.click("Save")
+  other = open_tab("/", browser: "other")
+  open_file(other, tab.downloads()[0].body)
+  expect sizes_in_both(other) == wanted
 }

@@ -1,6 +1,6 @@
 // The panel in which one layout is painted.
 import icons { Icon }
-import ../rules/layouts { max_breakpoint, max_spacing }
+import ../rules/layouts { max_breakpoint, max_page_width, max_spacing }
 import ../state/editor
 import ../state/painter { Tool }
 import ../state/screens
@@ -61,6 +61,15 @@ view LayoutSettings() {
       least={0}
       most={max_spacing}
       on.set={editor.change_layout(it => it.margin = value)}
+    />
+    <NumberField
+      label="Max. page width"
+      number={editor.layout.max_width}
+      least={1}
+      most={max_page_width}
+      is_optional={true}
+      on.set={editor.change_layout(it => it.max_width = value)}
+      on.clear={editor.change_layout(it => it.max_width = none)}
     />
     <button
       class="ghost icon small"

@@ -1,7 +1,7 @@
 import json
 import test_tabs { BrowserTab, css, open_tab, role }
 import ../rules/examples { Example }
-import ../steps { open_with_steps_both_ways }
+import ../steps { enter, open_with_steps_both_ways }
 
 with test_tabs
 
@@ -14,6 +14,7 @@ const fields: List<(Text, Text)> = [
   ("", "From"),
   ("", "Gap"),
   ("", "Margin"),
+  ("", "Max. page width"),
   ("", "Min. width"),
   ("", "Narrowest screen"),
   ("", "Screen width"),
@@ -112,4 +113,32 @@ test "a refused number leaves what another tab saved during the typing, in any f
   for _ in 0..5 { tab.press("2") }
   tab.press("enter")
   expect tab.stored(:local, "design") == newer and tab.is_disabled("Undo")
+}
+
+const refusal = "“Max. page width” takes a whole number from 1 to 4000."
+
+test "a bad maximum is refused, and leaves the maximum, Undo and Redo alone" {
+  set_time_limit(3m)
+  (maximum, typed) = (each("", "620"), each("0", "4001", "3e", "-"))
+  tab = open_tab("/")
+  enter(tab, "Max. page width", maximum)
+  enter(tab, "Gap", "40")
+  tab.click("Undo")
+  before = tab.stored(:local, "design")
+  tab.type("Max. page width", typed)
+  leave(tab, each(WayOut.enter, WayOut.tab_key))
+  expect tab.is_visible(refusal) and tab.stored(:local, "design") == before
+  expect tab.value("Max. page width") == maximum and tab.count(css("#easel input:invalid")) == 0
+  expect tab.is_enabled("Redo") and tab.is_enabled("Undo") == (maximum != "")
+}
+
+test "emptying the field removes the maximum, and one Undo brings it back" {
+  tab = open_tab("/")
+  for typed in ["620", ""] { enter(tab, "Max. page width", typed) }
+  expect tab.stored(:local, "design") == json.encode(Example.magazine.design())
+  expect not tab.is_visible(refusal)
+  tab.click("Undo")
+  expect tab.value("Max. page width") == "620"
+  tab.click("Undo")
+  expect tab.value("Max. page width") == "" and tab.is_disabled("Undo")
 }

@@ -104,6 +104,19 @@ test "dragging the edge resizes the screen, and the painter follows" {
   expect tab.is_visible("Desktop at 1280 px")
 }
 
+test "the preview centers a page at its maximum, and reaches far enough to show that" {
+  (maximum, reach, left) = each((1200, 1920, 384.0), (4000, 4320, 184.0))
+  tab = open_tab("/")
+  enter(tab, "Max. page width", "{maximum}")
+  expect tab.attribute("Slide through the widths", "max") == "{reach}"
+  expect tab.attribute(css(".handle"), "aria-valuemax") == "{reach}"
+  enter(tab, "Screen width", "{reach}")
+  (screen, header) = (tab.bounding_box(css(".screen")), tab.bounding_box(css(".page-header")))
+  scale = F64(reach) / screen.width
+  expect ((header.x - screen.x) * scale).round() == left
+  expect (header.width * scale).round() == F64(maximum - 48)
+}
+
 test "the edge doesn't shrink a screen that's wider than the ruler when it's pushed outward" {
   tab = open_tab("/")
   enter(tab, "Screen width", "2560")
