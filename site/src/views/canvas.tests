@@ -96,3 +96,19 @@ test "a press doesn't paint the layout that a typed width then brings up" {
   tab.click(cell(2, 1))
   expect picture(tab) == "hh/aa/mm/ff" and tab.is_disabled("Undo")
 }
+
+test "on a phone, the magazine's names are whole, and each stays within the canvas" {
+  tab = open_tab("/")
+  tab.resize(390, 800)
+  for (screen, painted) in [("390", 4), ("768", 5), ("1024", 5), ("1280", 5), ("1920", 5)] {
+    tab.type("Slide through the widths", screen)
+    canvas = tab.bounding_box(css(".canvas"))
+    labels = tab.bounding_boxes(css(".labels .label"))
+    expect labels.size == painted
+    for at, label in labels {
+      name = css(".labels .label:nth-of-type({at + 1}) span")
+      expect (screen, at, tab.overflows_horizontally(name)) == (screen, at, false)
+      expect label.x > canvas.x - 1.0 and label.x + label.width < canvas.x + canvas.width + 1.0
+    }
+  }
+}
