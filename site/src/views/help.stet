@@ -19,6 +19,14 @@ pub view Help(on.close) {
         "and turns red where it goes backward."
       </p>
       <p>
+        <b>"Size it for real content. "</b>
+        "A row set to “Fit the content” is as tall as its content needs, and never less than its "
+        "“At least” height. It takes none of the leftover height. A sharing column whose share would "
+        "be less than its “At least” width gets that width, and the others divide what remains. On a "
+        "screen that's wider than “Max. page width”, the page keeps to that width, margins included, "
+        "and is centered. Leave it empty for no maximum."
+      </p>
+      <p>
         <b>"Read the checks. "</b>
         "They don't allow for a scrollbar, so add about 15 px to a minimum width where that matters."
       </p>
