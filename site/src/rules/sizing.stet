@@ -3,6 +3,8 @@ import ./layouts { Layout, Widths }
 import ./shape { Rect }
 import ./track { Track }
 
+part proofs/sizing
+
 // The size of one share is `pixels` divided by `parts`. Columns are measured in such parts of a
 // pixel, so that nothing is rounded.
 data Share { pixels: Int, parts: Int } where pixels >= 0 and parts >= 1
@@ -19,9 +21,13 @@ spec fn column_parts(track: Track, share: Share) -> Int {
   }
 }
 
+spec fn parts_in(columns: [Track], share: Share) -> Int {
+  columns.sum(track => column_parts(track, share))
+}
+
 // The width of some neighboring columns, with the gaps between them.
 spec fn parts_across(layout: Layout, columns: [Track], share: Share) -> Int {
-  layout.gap * (columns.size - 1) * share.parts + columns.sum(track => column_parts(track, share))
+  layout.gap * (columns.size - 1) * share.parts + parts_in(columns, share)
 }
 
 // With a share of this size, the columns and the margins fit both the screen and any maximum.
@@ -47,12 +53,19 @@ pub spec fn overflows(layout: Layout, screen: Int) -> Bool {
   not has_room(layout, screen, no_share)
 }
 
-fn least_of(columns: [Track]) -> Int { columns.sum(track => track.least()) }
+fn least_of(columns: [Track]) -> Int {
+  claim result == parts_in(columns, no_share)
+
+  columns.sum(track => track.least())
+}
+
 fn shares_of(columns: [Track]) -> Int { columns.sum(track => track.shares()) }
 fn gaps_in(layout: Layout, columns: [Track]) -> Int { layout.gap * (columns.size - 1) }
 fn spacing(layout: Layout) -> Int { 2 * layout.margin + gaps_in(layout, layout.grid.columns) }
 
 fn parts_of(columns: [Track], share: Share) -> Int {
+  claim result == parts_in(columns, share)
+
   columns.sum(track => max(track.least() * share.parts, track.shares() * share.pixels))
 }
 
@@ -65,15 +78,16 @@ fn is_held(track: Track, share: Share) -> Bool {
 // at their least widths, and has the others divide what remains, until no more are held.
 fn share_filling(columns: [Track], width: Int) -> Share {
   require width > least_of(columns) and shares_of(columns) > 0
-  claim parts_of(columns, result) == width * result.parts
+  claim parts_in(columns, result) == width * result.parts
 
   var share = Share { pixels: width, parts: shares_of(columns) }
   loop {
-    next = Share {
-      pixels: width - columns.sum(track => if is_held(track, share) { track.least() } else { 0 }),
-      parts: columns.sum(track => if is_held(track, share) { 0 } else { track.shares() }),
-    }
-
+    held = columns.sum(track => if is_held(track, share) { track.least() } else { 0 })
+    free = columns.sum(track => if is_held(track, share) { 0 } else { track.shares() })
+    prove held == columns.sum(track => held_width(track, share))
+    prove free == columns.sum(track => free_shares(track, share))
+    next = Share { pixels: width - held, parts: free }
+    proof held_and_sharing_add_up(columns, share)
     if next == share { return share }
     share = next
   }
@@ -94,8 +108,10 @@ pub fn exceeded_maximum(layout: Layout) -> Int? {
   claim (result is not none) == every screen: Int { overflows(layout, screen) }
   claim result is none or result == layout.max_width
 
+  reserved = reserved_width(layout)
+  prove overflows(layout, reserved) == (layout.page_width(reserved) < reserved)
   most = try layout.max_width
-  if reserved_width(layout) > most { most } else { none }
+  if reserved > most { most } else { none }
 }
 
 // The rectangle's width, rounded down.
@@ -108,7 +124,9 @@ pub fn width_at(layout: Layout, rect: Rect, screen: Int) -> Int {
   room = layout.page_width(screen) - spacing(layout)
   has_leftover = room > least_of(columns) and shares_of(columns) > 0
   share = if has_leftover { share_filling(columns, room) } else { no_share }
-  gaps_in(layout, spanned) + parts_of(spanned, share) / share.parts
+  width = gaps_in(layout, spanned) + parts_of(spanned, share) / share.parts
+  proof largest_share_decides(layout, rect, screen, share)
+  width
 }
 
 // Exactly those of the screens on which the rectangle has less than `least` pixels.
@@ -122,12 +140,21 @@ pub fn too_narrow(layout: Layout, rect: Rect, least: Int, screens: Widths) -> Wi
   columns = layout.grid.columns
   spanned = columns[rect.left..rect.right + 1]
   wanted = least - gaps_in(layout, spanned)
+  proof least_widths_decide(layout, rect, least)
   if least_of(spanned) >= wanted { return none }
   if shares_of(spanned) == 0 { return screens }
 
   // It's wide enough once the whole grid has room for the share that it needs.
   share = share_filling(spanned, wanted)
-  with_page_under(layout, spacing(layout) + parts_of(columns, share).ceil_div(share.parts), screens)
+  proof smallest_share_decides(layout, rect, least, share)
+  needed = spacing(layout) + parts_of(columns, share).ceil_div(share.parts)
+  prove every screen: Int {
+    has_room(layout, screen, share) == (layout.page_width(screen) >= needed)
+  } by {
+    room_for(layout, screen, share)
+  }
+
+  with_page_under(layout, needed, screens)
 }
 
 // The screens that are too small for what the layout reserves.
@@ -144,6 +171,13 @@ pub fn overflowing(layout: Layout, screens: Widths) -> Widths? {
 
 // Those of the screens on which the page is less than `limit` pixels wide.
 fn with_page_under(layout: Layout, limit: Int, screens: Widths) -> Widths? {
+  claim every screen: Int {
+    (result is some(found) and found.has(screen))
+      == (screens.has(screen) and layout.page_width(screen) < limit)
+  }
+
+  claim if result is some(found) { found.from == screens.from }
+
   if layout.page_width(limit) < limit { return screens }
   if limit <= screens.from { return none }
   Widths { from: screens.from, until: min(limit, screens.until else limit) }
