@@ -119,6 +119,11 @@ pub fn width_at(layout: Layout, rect: Rect, screen: Int) -> Int {
   require rect.fits(layout.grid)
   claim every least: Int { gets_less(layout, rect, screen, least) == (result < least) }
 
+  // No column is squeezed below its least width, and nothing sticks out of a grid that's said to
+  // fit.
+  claim every column in layout.grid.columns[rect.left..rect.right + 1] { result >= column.least() }
+  claim overflows(layout, screen) or result + 2 * layout.margin <= layout.page_width(screen)
+
   columns = layout.grid.columns
   spanned = columns[rect.left..rect.right + 1]
   room = layout.page_width(screen) - spacing(layout)
@@ -126,6 +131,8 @@ pub fn width_at(layout: Layout, rect: Rect, screen: Int) -> Int {
   share = if has_leftover { share_filling(columns, room) } else { no_share }
   width = gaps_in(layout, spanned) + parts_of(spanned, share) / share.parts
   proof largest_share_decides(layout, rect, screen, share)
+  proof excess_needs_shares(spanned, share)
+  proof some_are_narrower(columns, rect.left, rect.right + 1, share)
   width
 }
 

@@ -30,6 +30,11 @@ proof fn some_have_less_excess(columns: [Track], from: Size, until: Size, share:
   excess_needs_shares(after, share)
 }
 
+proof fn some_are_narrower(columns: [Track], from: Size, until: Size, share: Share) {
+  require from <= until <= columns.size
+  claim parts_in(columns[from..until], share) <= parts_in(columns, share)
+}
+
 proof fn one_grows(track: Track, small: Share, large: Share) {
   require is_at_most(small, large)
 
