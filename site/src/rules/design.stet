@@ -30,6 +30,12 @@ pub fn Design.remove_region(edit self, id: RegionId) {
 
   @regions.remove(id)
   for index in 0..@layouts.all.size {
+    // The layouts so far have lost its paint, and the rest are untouched.
+    invariant every at, layout in (old @layouts).all {
+      @layouts.all[at]
+        == if at < index { Layout { ..layout, grid: layout.grid.without(id) } } else { layout }
+    }
+
     @change_layout(index, layout => layout.grid = layout.grid.without(id))
   }
 }

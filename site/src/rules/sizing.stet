@@ -157,8 +157,6 @@ pub fn too_narrow(layout: Layout, rect: Rect, least: Int, screens: Widths) -> Wi
   needed = spacing(layout) + parts_of(columns, share).ceil_div(share.parts)
   prove every screen: Int {
     has_room(layout, screen, share) == (layout.page_width(screen) >= needed)
-  } by {
-    room_for(layout, screen, share)
   }
 
   with_page_under(layout, needed, screens)

@@ -20,14 +20,8 @@ proof fn some_have_less_excess(columns: [Track], from: Size, until: Size, share:
   require from <= until <= columns.size
   claim excess(columns[from..until], share) <= excess(columns, share)
 
-  (before, within, after) = (columns[..from], columns[from..until], columns[until..])
-  prove columns == before + within + after
-  prove parts_in(columns, share)
-    == parts_in(before, share) + parts_in(within, share) + parts_in(after, share)
-  prove parts_in(columns, no_share)
-    == parts_in(before, no_share) + parts_in(within, no_share) + parts_in(after, no_share)
-  excess_needs_shares(before, share)
-  excess_needs_shares(after, share)
+  excess_needs_shares(columns[..from], share)
+  excess_needs_shares(columns[until..], share)
 }
 
 proof fn some_are_narrower(columns: [Track], from: Size, until: Size, share: Share) {
@@ -44,15 +38,13 @@ proof fn one_grows(track: Track, small: Share, large: Share) {
     after == column_parts(track, no_share) * large.parts
   }
 
+  // Over a common denominator, both are the larger of the same least width and their own shares.
   (least, shares) = (track.least(), track.shares())
   (low, high) = (small.pixels * large.parts, large.pixels * small.parts)
   held = least * small.parts * large.parts
   prove before == max(least * small.parts, shares * small.pixels)
-  prove after == max(least * large.parts, shares * large.pixels)
   prove before * large.parts == max(held, shares * low)
   prove after * small.parts == max(held, shares * high)
-  prove shares * low <= shares * high
-  prove if low < high and shares > 0 { shares * low < shares * high }
 }
 
 proof fn all_grow(columns: [Track], small: Share, large: Share) {
@@ -83,11 +75,7 @@ proof fn held_and_sharing_add_up(columns: [Track], share: Share) {
     == columns.sum(track => held_width(track, share)) * share.parts
       + columns.sum(track => free_shares(track, share)) * share.pixels
 
-  if columns.last() is some(last) {
-    held_and_sharing_add_up(columns[..columns.size - 1], share)
-    prove column_parts(last, share)
-      == held_width(last, share) * share.parts + free_shares(last, share) * share.pixels
-  }
+  if columns.size > 0 { held_and_sharing_add_up(columns[..columns.size - 1], share) }
 }
 
 // No share that there's room for gives some of the columns more than the largest one does.
@@ -105,10 +93,7 @@ proof fn none_gives_more(columns: [Track], from: Size, until: Size, largest: Sha
     some_have_less_excess(columns, from, until, other)
     excess_needs_shares(spanned, other)
     excess_needs_shares(spanned, largest)
-    prove excess(columns, other) == 0
     prove parts_in(spanned, other) == parts_in(spanned, no_share) * other.parts
-    prove parts_in(spanned, no_share) * largest.parts * other.parts
-      <= parts_in(spanned, largest) * other.parts
   }
 }
 
@@ -209,8 +194,6 @@ proof fn smallest_share_decides(layout: Layout, rect: Rect, least: Int, smallest
     none_needs_less(columns, spanned, smallest, other)
     room = layout.page_width(screen) - 2 * layout.margin - layout.gap * (columns.size - 1)
     room_for(layout, screen, other)
-    room_for(layout, screen, smallest)
     prove parts_in(columns, other) * smallest.parts <= room * other.parts * smallest.parts
-    prove parts_in(columns, smallest) <= room * smallest.parts
   }
 }
