@@ -12,7 +12,8 @@ It's written in Stet, whose pages are experimental. It has only been tried in Ch
 1. **Pick a layout on the ruler.** Drag the line between two layouts to move the breakpoint, or
    start a new layout at the width that you're looking at.
 2. **Pick a region and paint** with the brush, the box or the eraser. Click a row's or a column's
-   size to fix it in pixels, or to let it share the leftover space.
+   size to fix it in pixels, or to let it share the leftover space. A row can also fit its content, a
+   sharing column can have a least width, and a layout can have a maximum page width.
 3. **Read the checks.** Most come with a fix, and stripes on the ruler mark the widths that are tight.
 4. **Drag the preview's edge,** and then copy or download the CSS and the HTML.
 
@@ -29,25 +30,31 @@ keys, and the example "A tangle to mend" has every kind of finding.
 | A region that's left out of a layout is reported, and explicitly hidden there. | It's listed as left out, and the sheet hides it, exactly when it has no cell there. | The `display: none !important`, and that it holds against your own styles. |
 | A misshapen region is offered the smallest repair. | It's listed, and always has a repair. That leaves it solid, and neither wipes out another region nor bends a solid one. No other such rectangle changes fewer cells. The cells that it's said to add and erase are those that it does. | How ties are settled. |
 | A repair takes from other regions exactly the cells that it says it takes. | The regions that it lists are exactly the others that lose cells, in the order in which they were passed, and each one's count is the number that it loses. | That the page passes the layout's grid and the reading order, and the sentence that it writes. |
-| The widths at which a region is too narrow are found. | Measured from the layout's own columns, gaps and margins, a solid region is listed exactly when it's too narrow at some checked whole width. The range has all those widths and no others, and the width quoted is the region's at the first of them, rounded down. A grid that overflows is listed in the same way. | That a browser sizes columns as the claims do. |
+| The widths at which a region is too narrow are found. | Measured from the layout's own columns, least widths, gaps, margins and maximum, a solid region is listed exactly when it's too narrow at some checked whole width. The range has all those widths and no others, and the width quoted is the region's at the first of them, rounded down. A grid that overflows is listed in the same way, and is said to exceed its maximum exactly when it fits no screen. | That a browser sizes columns as the claims do, which take a share to be as large as there's room for. |
+| Least widths and the maximum are kept to. | The width that's worked out for a region is never less than the least width of any of its columns. Unless the grid overflows, that width and the margins fit both the screen and the maximum. | Writing them out as CSS, and the centering. |
+| A region with a fitting row is never shorter than its content. | Nothing, since it's the browser that sizes rows. | All of it, in Chromium. |
 | There's a warning when visual order departs from reading order. | There's one exactly when some two painted regions are seen out of order. Each step of the reading order that goes backward has its own, and every warning names two regions that really are out of order. | Making the reading order follow a layout. |
 | The list of checks can be trusted. | It has each of the findings above, under the right layout. It has none that's false and none twice, and the most serious come first. | Which are warnings and which are notes, their wording, and their buttons. |
-| Splitting or removing a layout leaves the others alone. | The others keep their paint, tracks, spacing and names. After a split no screen looks any different, and after a removal only the removed layout's screens do. | That the page passes the layout that was chosen. |
+| Splitting or removing a layout leaves the others alone. | The others keep their paint, tracks, spacing, maximums and names. After a split no screen looks any different, and after a removal only the removed layout's screens do. | That the page passes the layout that was chosen. |
 | Changing a track never bends a solid region. | Resizing changes no paint. Duplicating repeats that track's paint, removing drops it, and the rest is kept. A solid region stays solid, or is left out if it lay wholly in the removed track. | That the page passes the track that was chosen. |
 
 It's also proved that no two regions share a name, that changing one region's settings changes no
 other's, that removing a region erases its paint and nobody else's, and that all the paint in a file
 that's opened belongs to some region. Adding or reordering regions loses none, a moved region goes to
-the place that was asked for, and a moved breakpoint goes as near as its neighbors allow.
+the place that was asked for, and a moved breakpoint goes as near as its neighbors allow. No grid has
+a column that fits its content, or a sharing row with a least size.
 
 **Where the proofs stop.** They go as far as the list of findings and the sheet, and say nothing of
-a call that panics. All that's drawn or pressed is only tested, as are Undo, saving, which names CSS
-accepts, and that a good file opens again.
+a call that panics or never ends. All that's drawn or pressed is only tested, as are Undo, saving,
+which names CSS accepts, that a good file opens again, and that an earlier one gives the same CSS.
 
 **The downloaded code** is tested by site/test/exported_page.mjs. It has Chromium lay out the CSS and
-the whole page of 16 designs, on both sides of each breakpoint and half a pixel below it. Each
+the whole page of 19 designs, on both sides of each breakpoint and half a pixel below it. Each
 painted region has to be in its place and at its size, and each left-out one hidden. That's tried
-again with a designer's own `display` on every region, given in five ways.
+again with a designer's own `display` on every region, given in five ways. Beside it,
+real_content.mjs fills the regions with content and measures the rows, and quoted_widths.mjs compares
+the checks' own words with Chromium's widths on 1,202 screens, for 12 random designs. They allow for
+Chromium's rounding, which is under a fifth of a pixel.
 
 **Checked as it runs.** A design that's read from a file or from the browser is refused if it breaks
 a rule of its types, such as having its breakpoints out of order. An edit checks that its track or
@@ -88,7 +95,7 @@ miss a save in the last few milliseconds.
   rules with container queries in place of media queries, and gives each region 48 px of content.
 - Typing that leaves a number as it was, because it's refused or ends on the old value, leaves Undo
   and Redo as they were. A track's size shows as it's typed, and is one Undo step once it's entered
-  or left. That step includes a choice of fixed or shared that was made just before.
+  or left. That step includes a choice of fixed, shared or fitting that was made just before.
 - A design has up to 12 regions and 6 layouts, and a grid has up to 12 rows and 12 columns.
 - A browser that's killed may lose the last few seconds of edits.
 - If the kept design can't be read, the page says so and shows an example. The next edit moves its
@@ -98,7 +105,7 @@ miss a save in the last few milliseconds.
 
 site/src/rules has the rules and their claims, with no vars or views. There, faults.stet says what
 the findings have to be. site/src/state has the open design and the gestures, and site/src/views
-draws them. `stet test --scripts` also runs the script in site/test, which needs node and Chromium.
+draws them. `stet test --scripts` also runs the scripts in site/test, which need node and Chromium.
 
 The page uses Stet's look, sortable, code_view, undo, the divider from panes, uploads, icons, tabs,
 menus, dialog, toasts, tooltips and shortcuts. It leaves these parts, which might seem to fit:
