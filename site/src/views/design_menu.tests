@@ -143,8 +143,8 @@ test "least sizes and a maximum are copied, kept in the browser, and saved to a 
   tab.click("Add a row")
   enter(tab, "Screen width", "1600")
   tab.click("New layout from here")
-  columns = "220px, 1fr ≥200px, 1fr ≥200px, 1fr, 280px"
-  rows = "fit ≥96px, fit ≥96px, 1fr, 1fr, fit ≥88px, fit ≥88px"
+  columns = "220px, 1fr ≥200, 1fr ≥200, 1fr, 280px"
+  rows = "fit ≥96, fit ≥96, 1fr, 1fr, fit ≥88, fit ≥88"
   wanted = ["Desktop", "Layout 4"].map(name => "{name} 1200: {columns}, {rows}")
   expect sizes_in_both(tab) == wanted
   tab.reload()

@@ -45,7 +45,7 @@ pub view TrackSizes(axis: Axis, edges: List<F64>) {
           view label() {
             <span class.has-least={has_least_size(track)}>
               {track.label()}
-              if has_least_size(track) { " ≥{track.least()}px" }
+              if has_least_size(track) { " ≥{track.least()}" }
             </span>
           }
           <TrackEditor title={title} axis={axis} index={index} track={track}/>

@@ -17,11 +17,11 @@ test "a track can be fixed, or share the leftover space" {
   tab.click("Fixed size")
   enter(tab, "Size", "150")
   expect tab.texts(css(".along-column .track")) == ["3fr", "1fr", "1fr", "280px"]
-  expect tab.texts(css(".along-row .track")) == ["fit ≥96px", "150px", "1fr", "fit ≥88px"]
+  expect tab.texts(css(".along-row .track")) == ["fit ≥96", "150px", "1fr", "fit ≥88"]
 
   tab.click("Undo")
   expect tab.texts(css(".track"))
-    == ["3fr", "1fr", "1fr", "280px", "fit ≥96px", "1fr", "1fr", "fit ≥88px"]
+    == ["3fr", "1fr", "1fr", "280px", "fit ≥96", "1fr", "1fr", "fit ≥88"]
 }
 
 test "a size is kept if its panel is closed by a click elsewhere" {
@@ -211,7 +211,7 @@ test "a row that's made to fit starts at its fixed size, or at 0, and its label 
     tab.press("escape")
   }
 
-  expect row_labels(tab) == ["fit ≥72px", "140px", "fit", "2fr"]
+  expect row_labels(tab) == ["fit ≥72", "140px", "fit", "2fr"]
   expect tab.is_visible("Row 1: fit the content, at least 72px")
   tab.click("Row 3: fit the content")
   expect tab.value("At least") == "0"
@@ -219,7 +219,7 @@ test "a row that's made to fit starts at its fixed size, or at 0, and its label 
   tab.click("Fit the content")
   enter(tab, "At least", "4001")
   expect tab.is_visible("“At least” takes a whole number from 0 to 4000.")
-  expect row_labels(tab)[2] == "fit ≥4000px"
+  expect row_labels(tab)[2] == "fit ≥4000"
 }
 
 test "a fitting row that's made fixed takes its least height, if it has one" {
@@ -258,7 +258,7 @@ test "a column's least width outlasts a change of shares, but not being fixed" {
   for key in ["ctrl+a", "2", "0", "0"] { tab.press_in("At least", key) }
   enter(tab, "Shares", "3")
   tab.click("Share the leftover")
-  expect tab.texts(css(".along-column .track"))[1] == "3fr ≥200px"
+  expect tab.texts(css(".along-column .track"))[1] == "3fr ≥200"
   expect tab.is_visible("Column 2: 3fr, at least 200px")
   tab.click("Fixed size")
   expect not tab.is_visible("At least")
@@ -273,7 +273,7 @@ test "shares and a least width are a step each for Undo, and a width of 0 is non
     tab.type(field, typed)
   }
 
-  for label in ["3fr", "3fr ≥200px", "1fr ≥200px"] {
+  for label in ["3fr", "3fr ≥200", "1fr ≥200"] {
     expect tab.texts(css(".along-column .track"))[1] == label
     tab.press_in("Undo", "enter")
   }
