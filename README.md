@@ -7,6 +7,13 @@ It's written in Stet, whose pages are experimental. It has only been tried in Ch
     stet run --watch    # serves the page, and prints its address
     stet release        # proves, tests, and writes the site to site/dist
 
+## An open question
+
+**Should a move be allowed to bend a solid region?** The ticket for moving rows and columns doesn't
+say, and it's a rule here that changing a track never does. So such a move is disabled, and the panel
+names the regions that it would break up. The cost is that a track can't step into or through a region
+that spans several, as the sidebar's column would have to in the magazine's Desktop.
+
 ## Using it
 
 1. **Pick a layout on the ruler.** Drag the line between two layouts to move the breakpoint, or
@@ -96,6 +103,14 @@ miss a save in the last few milliseconds.
 - Typing that leaves a number as it was, because it's refused or ends on the old value, leaves Undo
   and Redo as they were. A track's size shows as it's typed, and is one Undo step once it's entered
   or left. That step includes a choice of fixed, shared or fitting that was made just before.
+- A row or a column that's moved changes places with its neighbor, and each takes its paint and its
+  sizing along. Nothing wraps around. A move may mend or rearrange a misshapen region, but one that
+  would bend a solid region is disabled.
+- The panel follows a moved track, and a screen reader hears its new place. The focus stays on the
+  button that was pressed. If that's now disabled it goes to the panel's title, so that one Enter too
+  many does nothing.
+- Each move is one Undo step, after that of any size that was being typed. Swapping two tracks that
+  are just alike makes none, and leaves Redo as it was.
 - A design has up to 12 regions and 6 layouts, and a grid has up to 12 rows and 12 columns.
 - A browser that's killed may lose the last few seconds of edits.
 - If the kept design can't be read, the page says so and shows an example. The next edit moves its
