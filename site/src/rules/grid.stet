@@ -1,6 +1,6 @@
 // The rows and columns of one layout, and the region that's painted in each cell.
 import json { Json }
-import ./shape { Rect, fills, is_left_out, is_misshapen, is_solid }
+import ./shape { Rect, fills, is_left_out, is_misshapen, is_solid, shape_of }
 import ./track { Track }
 
 part proofs/grid
@@ -149,6 +149,22 @@ spec fn is_cut(before: Grid, after: Grid, axis: Axis, index: Size) -> Bool {
   }
 }
 
+// These two tracks have exchanged their sizing and their paint, and all else is the same.
+spec fn is_swapped(before: Grid, after: Grid, axis: Axis, a: Size, b: Size) -> Bool {
+  after.tracks(axis) == before.tracks(axis).swapped(a, b)
+    and after.tracks(other_axis(axis)) == before.tracks(other_axis(axis))
+    and every track in 0..max_tracks {
+      every position in 0..max_tracks {
+        source = if track == a { b } else if track == b { a } else { track }
+        owner_along(after, axis, track, position) == owner_along(before, axis, source, position)
+      }
+    }
+}
+
+spec fn cell_count(grid: Grid, id: RegionId) -> Int {
+  grid.owners.sum(line => line.count(owner => owner == id))
+}
+
 pub fn Grid.resize_track(edit self, axis: Axis, index: Size, track: Track) {
   require index < @tracks(axis).size and suits(track, axis)
   claim @tracks(axis) == (old self).tracks(axis).with_item_at(index, track)
@@ -210,4 +226,59 @@ pub fn Grid.remove_track(edit self, axis: Axis, index: Size) {
       for edit line in @owners { _ = line.remove(index) }
     }
   }
+}
+
+fn Grid.swapped(self, axis: Axis, a: Size, b: Size) -> Grid {
+  require a < @tracks(axis).size and b < @tracks(axis).size
+
+  var after = copy self
+  match axis {
+    :row => {
+      after.rows.swap(a, b)
+      after.owners.swap(a, b)
+    }
+    :column => {
+      after.columns.swap(a, b)
+      for edit line in after.owners { line.swap(a, b) }
+    }
+  }
+
+  after
+}
+
+// The solid regions that wouldn't be solid if this track changed places with the one at `to`.
+pub fn Grid.bent_by_move(self, axis: Axis, index: Size, to: Size) -> List<RegionId> {
+  require index < @tracks(axis).size and to < @tracks(axis).size
+  claim every id: RegionId {
+    result.has(id) == (is_solid(self, id) and not is_solid(@swapped(axis, index, to), id))
+  }
+
+  after = @swapped(axis, index, to)
+  var bent = List<RegionId>()
+  for id in @regions() {
+    if shape_of(self, id) is :solid(_) and shape_of(after, id) is not :solid(_) { bent.push(id) }
+  }
+
+  bent
+}
+
+// A track moves one place, and never in a way that would bend a solid region.
+pub fn Grid.can_move_track(self, axis: Axis, index: Size, to: Int) -> Bool {
+  count = @tracks(axis).size
+  has_neighbor = index < count and 0 <= to < count and (to - index).abs() == 1
+  has_neighbor and @bent_by_move(axis, index, to).is_empty()
+}
+
+pub fn Grid.move_track(edit self, axis: Axis, index: Size, to: Size) {
+  require @can_move_track(axis, index, to)
+  claim is_swapped(old self, self, axis, index, to)
+
+  // No paint and no size is lost, and no region is bent.
+  claim every id: RegionId { cell_count(self, id) == cell_count(old self, id) }
+  claim is_permutation(@tracks(axis), (old self).tracks(axis))
+  claim every id: RegionId {
+    if is_solid(old self, id) { is_solid(self, id) }
+  }
+
+  self = @swapped(axis, index, to)
 }
