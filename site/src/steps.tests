@@ -13,6 +13,13 @@ pub fn enter(tab: BrowserTab, field: Str, text: Str) {
 
 pub fn pick_layout(tab: BrowserTab, name: Str) { tab.click(css(".band", showing: name)) }
 
+pub fn open_example(title: Str) -> BrowserTab {
+  tab = open_tab("/")
+  tab.click("Examples")
+  tab.click(title)
+  tab
+}
+
 pub fn open_with_steps_both_ways() -> BrowserTab {
   tab = open_tab("/")
   for row in [3, 4] { tab.press_in(cell(row, 1), "enter") }
@@ -54,4 +61,9 @@ pub fn resize_track(tab: BrowserTab, track: Str, field: Str, size: Str) {
   tab.click(track)
   enter(tab, field, size)
   tab.press("escape")
+}
+
+pub fn downloaded(tab: BrowserTab) -> Text {
+  tab.click("Download")
+  tab.downloads().last()?.text() else panic("nothing was downloaded")
 }

@@ -4,20 +4,13 @@ import ../rules/examples { Example }
 import ../rules/layouts { Layout, Layouts }
 import ../rules/pictures { grid_of }
 import ../rules/track { Track }
-import ../steps { cell, enter, pick_layout, picture, resize_track, stroke }
+import ../steps { cell, enter, open_example, pick_layout, picture, resize_track, stroke }
 
 with test_tabs
 
 fn headlines(tab: BrowserTab) -> List<Text> { tab.texts(css(".finding b")) }
 
 const all_clear = "Every region is solid, wide enough and in reading order."
-
-fn open_example(title: Str) -> BrowserTab {
-  tab = open_tab("/")
-  tab.click("Examples")
-  tab.click(title)
-  tab
-}
 
 test "the first design's findings are listed, and counted on the ruler" {
   tab = open_tab("/")

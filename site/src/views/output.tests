@@ -1,12 +1,7 @@
-import test_tabs { BrowserTab, css, open_tab }
-import ../steps { begin_stroke, cell, enter, pick_layout, stroke }
+import test_tabs { css, open_tab }
+import ../steps { begin_stroke, cell, downloaded, enter, pick_layout, stroke }
 
 with test_tabs
-
-fn downloaded(tab: BrowserTab) -> Text {
-  tab.click("Download")
-  tab.downloads().last()?.text() else panic("nothing was downloaded")
-}
 
 test "the CSS follows the painting, and hides an erased region in that layout" {
   tab = open_tab("/")

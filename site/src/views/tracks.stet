@@ -16,7 +16,18 @@ table first_fixed_size(axis: Axis) -> Track {
   :column => :fixed(200)
 }
 
+table Direction | axis: Axis | step: Int {
+  up            | :row       | -1
+  down          | :row       | 1
+  left          | :column    | -1
+  right         | :column    | 1
+}
+
 fn is_full(axis: Axis) -> Bool { editor.grid.tracks(axis).size == max_tracks }
+
+fn can_move(index: Size, direction: Direction) -> Bool {
+  editor.grid.can_move_track(direction.axis, index, index + direction.step)
+}
 
 // A fitting row's least height carries over, as its size does on the way there.
 fn made_fixed(track: Track, axis: Axis) -> Track {
@@ -31,11 +42,34 @@ fn spoken(track: Track) -> Text {
 }
 
 pub view TrackSizes(axis: Axis, edges: List<F64>) {
+  // The way that a track has just gone, until its panel has caught up with it.
+  var following: Direction? = none
+  var announcement = ""
+
+  // Each place has its own panel, so following a track means opening the next one.
+  fn move(index: Size, direction: Direction) {
+    to = index + direction.step
+    menus.close_popover()
+    editor.change_layout(it => it.grid.move_track(axis, index, to))
+    @following = direction
+    @announcement = "Moved to {axis.name} {to + 1} of {editor.grid.tracks(axis).size}."
+
+    // Escape gives the focus back to whatever had it as the panel opened.
+    Window.focus("track-{axis.name}-{to}")
+    menus.open_menu("track-{axis.name}-{to}")
+  }
+
+  // A panel that's opened by hand clears the announcement, so that the same one can be made again.
+  fn note_opening() {
+    if @following.take() is none { @announcement = "" }
+  }
+
   <div class="tracks along-{axis.name}">
     for index, track in editor.grid.tracks(axis) key index {
       title = "{title_of(axis)} {index + 1}"
       <div class="slot" style.flex-grow={edges[index + 1] - edges[index]}>
         <Popover
+          id="track-{axis.name}-{index}"
           class="track plain"
           class.fixed={track is :fixed(_)}
           class.fitting={track is :fit(_)}
@@ -48,11 +82,20 @@ pub view TrackSizes(axis: Axis, edges: List<F64>) {
               if has_least_size(track) { " ≥{track.least()}" }
             </span>
           }
-          <TrackEditor title={title} axis={axis} index={index} track={track}/>
+          <TrackEditor
+            title={title}
+            axis={axis}
+            index={index}
+            track={track}
+            following={@following}
+            on.open={note_opening()}
+            on.move={move(index, value)}
+          />
         </Popover>
       </div>
     }
   </div>
+  <p class="sr-only" role="status">{@announcement}</p>
   <button
     class="add-track plain add-{axis.name}"
     aria-label="Add a {axis.name}"
@@ -66,7 +109,20 @@ pub view TrackSizes(axis: Axis, edges: List<F64>) {
   </button>
 }
 
-view TrackEditor(title: Str, axis: Axis, index: Size, track: Track) {
+view TrackEditor(
+  title: Str,
+  axis: Axis,
+  index: Size,
+  track: Track,
+  following: Direction?,
+  on.open,
+  on.move: Direction,
+) {
+  // After a move the focus is on the same button. If that's now disabled it's on the title, where
+  // one Enter too many does nothing.
+  var came = following
+  live is_stopped = @came is some(direction) and not can_move(index, direction)
+
   fn resize(to: Track) {
     editor.adjust_layout(it => it.grid.resize_track(axis, index, to))
   }
@@ -82,8 +138,13 @@ view TrackEditor(title: Str, axis: Axis, index: Size, track: Track) {
   }
 
   // A panel that's closed may not have finished its step, so the next to open does.
-  <div class="track-editor" on.mount={editor.finish_step()}>
-    <b>{title}</b>
+  fn open() {
+    editor.finish_step()
+    on.open()
+  }
+
+  <div class="track-editor" on.mount={open()}>
+    <b tabindex="-1" autofocus={@is_stopped}>{title}</b>
     <div class="segmented" role="group" aria-label="Sizing">
       <button
         class="small"
@@ -136,6 +197,7 @@ view TrackEditor(title: Str, axis: Axis, index: Size, track: Track) {
       }
       :fit(least) => <LeastField least={least} on.set={resize(:fit(value))}/>
     }
+    <MoveButtons axis={axis} index={index} focused={@came} on.move={on.move(value)}/>
     <div class="row">
       <button class="small" disabled={is_full(axis)} on.click={duplicate()}>
         <Icon name={icons.copy_plus}/>"Duplicate"
@@ -144,6 +206,29 @@ view TrackEditor(title: Str, axis: Axis, index: Size, track: Track) {
         <Icon name={icons.trash_2}/>"Remove"
       </button>
     </div>
+  </div>
+}
+
+view MoveButtons(axis: Axis, index: Size, focused: Direction?, on.move: Direction) {
+  directions = Direction.all.filter(direction => direction.axis == axis)
+
+  <div class="row">
+    for direction in directions {
+      <button
+        class="small"
+        disabled={not can_move(index, direction)}
+        autofocus={focused == direction}
+        on.click={on.move(direction)}
+      >
+        match direction {
+          :up => <Icon name={icons.arrow_up}/>
+          :down => <Icon name={icons.arrow_down}/>
+          :left => <Icon name={icons.arrow_left}/>
+          :right => <Icon name={icons.arrow_right}/>
+        }
+        "Move {direction.name}"
+      </button>
+    }
   </div>
 }
 
