@@ -1,7 +1,8 @@
 // Moving a row or a column from its panel.
 import test_tabs { BrowserTab, css, open_tab, role, wait }
 import ../steps {
-  downloaded, enter, first_picture, open_example, open_with_steps_both_ways, pick_layout, picture,
+  cell, downloaded, enter, first_picture, open_example, open_with_steps_both_ways, pick_layout,
+  picture,
 }
 
 with test_tabs
@@ -192,4 +193,33 @@ test "a move doesn't undo what another tab has saved" {
   second.click("Move down")
   first.click("Move down")
   expect picture(first) == "aa/hh/ff/mm" and picture(second) == picture(first)
+}
+
+test "a double click on a move paints nothing" {
+  set_time_limit(2m)
+  (track, button, moved) = each(
+    ("Row 3: fit the content, at least 64px", "Move up", "hh/mm/aa/ff"),
+    ("Row 2: 1fr", "Move down", "hh/mm/aa/ff"),
+    ("Column 1: 1fr", "Move right", phone_picture),
+  )
+  tab = open_phone()
+  tab.click(track)
+  tab.double_click(button)
+  expect picture(tab) == moved
+}
+
+test "after a move, the canvas can be painted at once elsewhere, and soon in the same place" {
+  tab = open_phone()
+  tab.click("Column 1: 1fr")
+  tab.click("Move right")
+  tab.click(cell(4, 1))
+  expect picture(tab) == "hh/aa/mm/hf"
+
+  tab.click("Column 1: 1fr")
+  tab.click("Move right")
+  expect picture(tab) == "hh/aa/mm/fh"
+  wait(1s)
+  tab.pointer_down()
+  tab.pointer_up()
+  expect picture(tab) == "hh/aa/hm/fh"
 }
