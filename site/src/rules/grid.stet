@@ -262,11 +262,14 @@ pub fn Grid.bent_by_move(self, axis: Axis, index: Size, to: Size) -> List<Region
   bent
 }
 
+pub fn Grid.are_neighbors(self, axis: Axis, index: Size, other: Int) -> Bool {
+  count = @tracks(axis).size
+  index < count and 0 <= other < count and (other - index).abs() == 1
+}
+
 // A track moves one place, and never in a way that would bend a solid region.
 pub fn Grid.can_move_track(self, axis: Axis, index: Size, to: Int) -> Bool {
-  count = @tracks(axis).size
-  has_neighbor = index < count and 0 <= to < count and (to - index).abs() == 1
-  has_neighbor and @bent_by_move(axis, index, to).is_empty()
+  @are_neighbors(axis, index, to) and @bent_by_move(axis, index, to).is_empty()
 }
 
 pub fn Grid.move_track(edit self, axis: Axis, index: Size, to: Size) {

@@ -148,6 +148,22 @@ test "a move can mend a misshapen region" {
   expect findings(tab, "Tablet").any(it => it.contains(warning))
 }
 
+test "a move that would bend a solid region is disabled, and the panel says why" {
+  tab = open_tab("/")
+  tab.click("Column 4: 280px")
+  expect tab.is_disabled("Move left") and tab.is_disabled("Move right")
+  expect tab.texts(css(".track-editor .hint")) == ["Moving it left would break up article."]
+
+  tab.click("Row 2: 1fr")
+  expect tab.is_disabled("Move up")
+  expect tab.texts(css(".track-editor .hint"))
+    == ["Moving it up would break up menu, article and sidebar."]
+  tab.press_in("Move down", "enter")
+  expect tab.is_disabled("Move down") and tab.is_focused(css(".track-editor b"))
+  expect tab.texts(css(".track-editor .hint"))
+    == ["Moving it down would break up article and sidebar."]
+}
+
 test "an only column can't move, and each panel's buttons are in reach on a phone" {
   tab = open_example("Dashboard")
   tab.resize(390, 700)

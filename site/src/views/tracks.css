@@ -41,6 +41,7 @@
 .add-row { grid-area: add-row; }
 
 .track-editor { display: grid; gap: 0.7rem; }
+.track-editor .hint { overflow-wrap: anywhere; }
 
 /* A row's three choices don't fit side by side. */
 .along-row .segmented { display: grid; }

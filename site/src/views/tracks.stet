@@ -30,6 +30,19 @@ fn can_move(index: Size, direction: Direction) -> Bool {
   editor.grid.can_move_track(direction.axis, index, index + direction.step)
 }
 
+// The names of the solid regions that this move would bend, in reading order.
+fn names_bent_by(index: Size, direction: Direction) -> List<Text> {
+  to = index + direction.step
+  if not editor.grid.are_neighbors(direction.axis, index, to) { return [] }
+  bent = editor.grid.bent_by_move(direction.axis, index, to)
+  editor.regions.all.filter(region => bent.has(region.id)).map(region => "{region.name}")
+}
+
+fn listed(names: [Text]) -> Text {
+  last = names.size - 1
+  if last == 0 { names[0] } else { "{names[..last].join(", ")} and {names[last]}" }
+}
+
 // A fitting row's least height carries over, as its size does on the way there.
 fn made_fixed(track: Track, axis: Axis) -> Track {
   if track is :fit(least) and least > 0 { :fixed(least) } else { first_fixed_size(axis) }
@@ -234,6 +247,12 @@ view MoveButtons(axis: Axis, index: Size, focused: Direction?, on.move: Directio
       </button>
     }
   </div>
+  for direction in directions {
+    names = names_bent_by(index, direction)
+    if not names.is_empty() {
+      <p class="hint">"Moving it {direction.name} would break up {listed(names)}."</p>
+    }
+  }
 }
 
 view LeastField(least: Int, on.set: Int) {
