@@ -10,11 +10,15 @@
 }
 
 footer { display: flex; flex-wrap: wrap; align-items: center; gap: 0.4rem 0.9rem; }
-footer > button { margin-inline-start: auto; }
 
+.title { display: flex; flex: 1 1 9rem; align-items: center; min-width: 0; }
+.title > button { flex: none; }
+
+/* It's as wide as the name, so that the button which removes the layout is just beside that. */
 .layout-name {
-  flex: 1 1 5rem;
-  width: 5rem;
+  width: auto;
+  min-width: 3rem;
+  field-sizing: content;
   padding-inline: 0.3rem;
   border-color: transparent;
   background: none;

@@ -12,15 +12,27 @@ import ./tracks { TrackSizes }
 pub view Easel() {
   <section class="panel" id="easel" aria-label="Painter">
     <header>
-      <input
-        class="layout-name"
-        key={editor.index}
-        aria-label="Layout name"
-        autocomplete="off"
-        maxlength="24"
-        value={editor.layout.name}
-        on.change={screens.rename_layout(value)}
-      />
+      <div class="title">
+        <input
+          class="layout-name"
+          key={editor.index}
+          aria-label="Layout name"
+          autocomplete="off"
+          maxlength="24"
+          value={editor.layout.name}
+          on.change={screens.rename_layout(value)}
+        />
+        <button
+          class="ghost icon small"
+          key={editor.index}
+          aria-label="Remove this layout"
+          data-tip="Remove this layout"
+          disabled={editor.layouts.all.size == 1}
+          on.click={screens.remove_layout()}
+        >
+          <Icon name={icons.trash_2}/>
+        </button>
+      </div>
       <Tools/>
     </header>
     <QuickPalette/>
@@ -71,15 +83,6 @@ view LayoutSettings() {
       on.set={editor.change_layout(it => it.max_width = value)}
       on.clear={editor.change_layout(it => it.max_width = none)}
     />
-    <button
-      class="ghost icon small"
-      aria-label="Remove this layout"
-      data-tip="Remove this layout"
-      disabled={editor.layouts.all.size == 1}
-      on.click={screens.remove_layout()}
-    >
-      <Icon name={icons.trash_2}/>
-    </button>
   </footer>
 }
 

@@ -90,3 +90,25 @@ test "the last layout has every width, and can't be removed" {
   tab.press_in("Remove this layout", "enter")
   expect bands(tab) == "Tablet every width" and tab.is_disabled("Remove this layout")
 }
+
+test "the button that removes a layout is just beside its name, in any window" {
+  set_time_limit(2m)
+  tab = open_tab("/")
+  enter(tab, "Layout name", each("Desktop", "W".repeat(24)))
+  for width in [1440, 1152, 800, 360] {
+    tab.resize(width, 900)
+    (name, button) = (tab.bounding_box("Layout name"), tab.bounding_box("Remove this layout"))
+    expect 0.0 <= (button.x - (name.x + name.width)).round() <= 8.0
+    expect name.y < button.y + button.height / 2.0 < name.y + name.height
+    expect not tab.overflows_horizontally(css("#easel"))
+  }
+}
+
+test "a double click removes only one layout" {
+  tab = open_tab("/")
+
+  // With the same name as the layout that takes over, the button stays under the pointer.
+  enter(tab, "Layout name", "Tablet")
+  tab.double_click("Remove this layout")
+  expect tab.count(css(".band")) == 2
+}
