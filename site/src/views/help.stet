@@ -19,6 +19,12 @@ pub view Help(on.close) {
         "and turns red where it goes backward."
       </p>
       <p>
+        <b>"Move a row or a column. "</b>
+        "In the panel that its size opens, “Move up” and “Move down”, or “Move left” and “Move "
+        "right”, swap it with its neighbor. Its paint and its size go with it. A move that would "
+        "break up a solid region is disabled."
+      </p>
+      <p>
         <b>"Size it for real content. "</b>
         "A row set to “Fit the content” is as tall as its content needs, and never less than its "
         "“At least” height. It takes none of the leftover height. A sharing column whose share would "

@@ -110,3 +110,9 @@ test "Help explains fitting rows, least widths and the maximum" {
     expect tab.has_text(role(:dialog), words)
   }
 }
+
+test "Help mentions the buttons that move a row or a column" {
+  tab = open_tab("/")
+  tab.click("Help")
+  expect tab.has_text(role(:dialog), "“Move up” and “Move down”, or “Move left” and “Move right”")
+}
