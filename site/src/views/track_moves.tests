@@ -2,7 +2,7 @@
 import test_tabs { BrowserTab, css, open_tab, role, wait }
 import ../steps {
   cell, downloaded, enter, first_picture, open_example, open_with_steps_both_ways, pick_layout,
-  picture,
+  picture, resize_track,
 }
 
 with test_tabs
@@ -190,6 +190,29 @@ test "an only column can't move, and each panel's buttons are in reach on a phon
   wait(1s)
   tab.tap("Move up")
   expect picture(tab) == "m/t/t/c/o"
+}
+
+test "on a phone, a column that's moved along a wide grid stays in sight" {
+  set_time_limit(2m)
+  tab = open_example("Blank grids")
+  for _ in 6..12 { tab.press_in(role(:button, "Add a column"), "enter") }
+  tab.resize(390, 800)
+  resize_track(tab, "Column 1: 1fr", "Shares", "2")
+  tab.click("Column 1: 2fr")
+  tab.focus("Move right")
+  for place in 2..=12 {
+    tab.press("enter")
+    (board, label) = (tab.bounding_box(css(".board")), tab.bounding_box("Column {place}: 2fr"))
+    expect open_panel(tab) == "Column {place}" and label.overlaps(board)
+  }
+}
+
+test "Undo's keys work from the panel, which stays where it is" {
+  tab = open_phone()
+  tab.click(menu_row)
+  tab.click("Move up")
+  tab.press("ctrl+z")
+  expect picture(tab) == phone_picture and open_panel(tab) == "Row 2"
 }
 
 test "a panel that's opened by hand after a move starts in its size, with nothing announced" {
