@@ -1,6 +1,6 @@
 // A design is the whole document: what gets saved, and what Undo brings back.
 import json { Json }
-import ./grid { Cell, RegionId }
+import ./grid { Axis, Cell, RegionId, is_swapped }
 import ./layouts { Breakpoint, Layout, Layouts }
 import ./regions { Regions }
 
@@ -18,6 +18,18 @@ pub fn Design.change_layout(edit self, index: Size, make_change: fn(edit Layout)
   var layout = @layouts.all[index]
   make_change(edit layout)
   @layouts.set(index, layout)
+}
+
+// Nothing in the design changes outside the two tracks.
+pub fn Design.move_track(edit self, layout: Size, axis: Axis, index: Size, to: Size) {
+  spec before = (old @layouts).all[layout]
+  claim @regions == old @regions and @narrowest == old @narrowest
+  claim @layouts.starts == old @layouts.starts
+  claim @layouts.all
+    == (old @layouts).all.with_item_at(layout, Layout { ..before, grid: @layouts.all[layout].grid })
+  claim is_swapped(before.grid, @layouts.all[layout].grid, axis, index, to)
+
+  @change_layout(layout, it => it.grid.move_track(axis, index, to))
 }
 
 // Its paint goes too, or the next region to get this id would inherit that.

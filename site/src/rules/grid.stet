@@ -150,7 +150,7 @@ spec fn is_cut(before: Grid, after: Grid, axis: Axis, index: Size) -> Bool {
 }
 
 // These two tracks have exchanged their sizing and their paint, and all else is the same.
-spec fn is_swapped(before: Grid, after: Grid, axis: Axis, a: Size, b: Size) -> Bool {
+pub spec fn is_swapped(before: Grid, after: Grid, axis: Axis, a: Size, b: Size) -> Bool {
   after.tracks(axis) == before.tracks(axis).swapped(a, b)
     and after.tracks(other_axis(axis)) == before.tracks(other_axis(axis))
     and every track in 0..max_tracks {
@@ -230,6 +230,7 @@ pub fn Grid.remove_track(edit self, axis: Axis, index: Size) {
 
 fn Grid.swapped(self, axis: Axis, a: Size, b: Size) -> Grid {
   require a < @tracks(axis).size and b < @tracks(axis).size
+  claim is_swapped(self, result, axis, a, b)
 
   var after = copy self
   match axis {
@@ -246,6 +247,12 @@ fn Grid.swapped(self, axis: Axis, a: Size, b: Size) -> Grid {
   after
 }
 
+fn is_solid_in(grid: Grid, id: RegionId) -> Bool {
+  claim result == is_solid(grid, id)
+
+  shape_of(grid, id) is :solid(_)
+}
+
 // The solid regions that wouldn't be solid if this track changed places with the one at `to`.
 pub fn Grid.bent_by_move(self, axis: Axis, index: Size, to: Size) -> List<RegionId> {
   require index < @tracks(axis).size and to < @tracks(axis).size
@@ -253,13 +260,14 @@ pub fn Grid.bent_by_move(self, axis: Axis, index: Size, to: Size) -> List<Region
     result.has(id) == (is_solid(self, id) and not is_solid(@swapped(axis, index, to), id))
   }
 
-  after = @swapped(axis, index, to)
-  var bent = List<RegionId>()
-  for id in @regions() {
-    if shape_of(self, id) is :solid(_) and shape_of(after, id) is not :solid(_) { bent.push(id) }
+  (painted, after) = (@regions(), @swapped(axis, index, to))
+  prove every id: RegionId {
+    if is_solid(self, id) { painted.has(id) }
+  } by {
+    solid_is_painted(self, id)
   }
 
-  bent
+  painted.into_list().filter(id => is_solid_in(self, id) and not is_solid_in(after, id))
 }
 
 pub fn Grid.are_neighbors(self, axis: Axis, index: Size, other: Int) -> Bool {
@@ -269,6 +277,15 @@ pub fn Grid.are_neighbors(self, axis: Axis, index: Size, other: Int) -> Bool {
 
 // A track moves one place, and never in a way that would bend a solid region.
 pub fn Grid.can_move_track(self, axis: Axis, index: Size, to: Int) -> Bool {
+  spec count = @tracks(axis).size
+  claim result
+    == (index < count
+      and 0 <= to < count
+      and (to == index - 1 or to == index + 1)
+      and every id: RegionId {
+        if is_solid(self, id) { is_solid(@swapped(axis, index, to), id) }
+      })
+
   @are_neighbors(axis, index, to) and @bent_by_move(axis, index, to).is_empty()
 }
 

@@ -64,7 +64,7 @@ pub view TrackSizes(axis: Axis, edges: List<F64>) {
   fn move(index: Size, direction: Direction) {
     to = index + direction.step
     menus.close_popover()
-    editor.change_layout(it => it.grid.move_track(axis, index, to))
+    editor.change(it => it.move_track(editor.index, axis, index, to))
     @following = direction
     @announcement = "Moved to {axis.name} {to + 1} of {editor.grid.tracks(axis).size}."
 

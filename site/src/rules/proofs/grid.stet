@@ -1,4 +1,4 @@
-// Why duplicating or removing a track never bends a region. Each proof names its new rectangle.
+// Why changing a track never bends a region. Each proof about a new rectangle names it.
 part of grid
 
 proof fn doubling_keeps_solid(before: Grid, after: Grid, axis: Axis, index: Size, id: RegionId) {
@@ -32,6 +32,23 @@ proof fn cutting_never_bends(before: Grid, after: Grid, axis: Axis, index: Size,
     new_last = if last >= index { last - 1 } else { last }
     solid_by_tracks(after, id, axis, new_first, new_last, from, to)
   }
+}
+
+proof fn solid_is_painted(grid: Grid, id: RegionId) {
+  require is_solid(grid, id)
+  claim not is_left_out(grid, id)
+
+  prove every rect: Rect {
+    if fills(grid, id, rect) { not is_left_out(grid, id) }
+  } by {
+    read_by_tracks(grid, id, rect, :row)
+    owned_is_painted(grid, id, Cell { row: rect.top, column: rect.left })
+  }
+}
+
+proof fn owned_is_painted(grid: Grid, id: RegionId, cell: Cell) {
+  require grid.has(cell) and grid.owner(cell) == id
+  claim not is_left_out(grid, id)
 }
 
 spec fn tracks_of(rect: Rect, axis: Axis) -> (Int, Int) {
