@@ -137,7 +137,6 @@ pub fn findings_in(design: Design, index: Size) -> List<Finding> {
   sorted = found.sorted_by(finding => Int(finding.severity()))
   prove every finding in check_regions(design, index) { sorted.has(finding) }
   prove every jump in jumps { sorted.has(:jump(jump)) }
-  prove if jumps.size > 0 { sorted.has(:jump(jumps[0])) }
   sorted
 }
 

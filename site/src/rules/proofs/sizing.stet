@@ -43,7 +43,6 @@ proof fn one_grows(track: Track, small: Share, large: Share) {
   (low, high) = (small.pixels * large.parts, large.pixels * small.parts)
   held = least * small.parts * large.parts
   prove before == max(least * small.parts, shares * small.pixels)
-  prove before * large.parts == max(held, shares * low)
   prove after * small.parts == max(held, shares * high)
 }
 
