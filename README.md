@@ -20,7 +20,8 @@ that spans several, as the sidebar's column would have to in the magazine's Desk
    start a new layout at the width that you're looking at.
 2. **Pick a region and paint** with the brush, the box or the eraser. Click a row's or a column's
    size to fix it in pixels, or to let it share the leftover space. A row can also fit its content, a
-   sharing column can have a least width, and a layout can have a maximum page width.
+   sharing column can have a least width, and a layout can have a maximum page width. The same panel
+   moves a row up or down, or a column left or right.
 3. **Read the checks.** Most come with a fix, and stripes on the ruler mark the widths that are tight.
 4. **Drag the preview's edge,** and then copy or download the CSS and the HTML.
 
@@ -43,7 +44,9 @@ keys, and the example "A tangle to mend" has every kind of finding.
 | There's a warning when visual order departs from reading order. | There's one exactly when some two painted regions are seen out of order. Each step of the reading order that goes backward has its own, and every warning names two regions that really are out of order. | Making the reading order follow a layout. |
 | The list of checks can be trusted. | It has each of the findings above, under the right layout. It has none that's false and none twice, and the most serious come first. | Which are warnings and which are notes, their wording, and their buttons. |
 | Splitting or removing a layout leaves the others alone. | The others keep their paint, tracks, spacing, maximums and names. After a split no screen looks any different, and after a removal only the removed layout's screens do. | That the page passes the layout that was chosen. |
-| Changing a track never bends a solid region. | Resizing changes no paint. Duplicating repeats that track's paint, removing drops it, and the rest is kept. A solid region stays solid, or is left out if it lay wholly in the removed track. | That the page passes the track that was chosen. |
+| Changing a track never bends a solid region. | Resizing changes no paint. Duplicating repeats that track's paint, removing drops it, and the rest is kept. A solid region stays solid, or is left out if it lay wholly in the removed track. For a move the rule is checked on every call, and the check is proved exact: a move to a neighbor's place is refused just when it would bend a solid region, and those are the regions that are listed. | That the page passes the track that was chosen, disables the button and names the regions. |
+| A move loses no paint and no size. | The two tracks exchange their paint and their sizing, least sizes included. Every region has as many cells as before. | That the page passes the track and the side that were chosen. |
+| A move changes nothing outside those two tracks. | The other tracks and their paint, the layout's name, spacing and maximum, the other layouts, the breakpoints, the regions and their reading order all stay as they were. | That the page passes the layout in view, and that a double click doesn't paint. |
 
 It's also proved that no two regions share a name, that changing one region's settings changes no
 other's, that removing a region erases its paint and nobody else's, and that all the paint in a file
@@ -108,7 +111,9 @@ miss a save in the last few milliseconds.
   would bend a solid region is disabled.
 - The panel follows a moved track, and a screen reader hears its new place. The focus stays on the
   button that was pressed. If that's now disabled it goes to the panel's title, so that one Enter too
-  many does nothing.
+  many does nothing. Undo and Redo don't move the panel.
+- For half a second after a click on a move, a press in the same spot doesn't paint, since the panel
+  may have gone from under the pointer.
 - Each move is one Undo step, after that of any size that was being typed. Swapping two tracks that
   are just alike makes none, and leaves Redo as it was.
 - A design has up to 12 regions and 6 layouts, and a grid has up to 12 rows and 12 columns.
