@@ -1,5 +1,5 @@
 // Moving a row or a column from its panel.
-import test_tabs { BrowserTab, css, open_tab, role, wait }
+import test_tabs { BrowserTab, css, open_blank_tab, open_tab, role, wait }
 import ../steps {
   cell, downloaded, enter, first_picture, open_example, open_with_steps_both_ways, pick_layout,
   picture, resize_track,
@@ -165,8 +165,13 @@ test "a move that would bend a solid region is disabled, and the panel says why"
 }
 
 test "an only column can't move, and each panel's buttons are in reach on a phone" {
-  tab = open_example("Dashboard")
+  set_time_limit(2m)
+  tab = open_blank_tab()
+  if each(true, false) { tab.add_touch_screen() }
+  tab.visit("/")
   tab.resize(390, 700)
+  tab.click("Examples")
+  tab.click("Dashboard")
   pick_layout(tab, "Phone")
   for (track, count) in [("Column 1: 1fr", 6), ("Row 1: 56px", 7), ("Row 4: 1fr", 7)] {
     tab.tap(track)
@@ -176,9 +181,11 @@ test "an only column can't move, and each panel's buttons are in reach on a phon
 
     boxes = tab.bounding_boxes(css(".track-editor button"))
     expect boxes.size == count and not tab.overflows_horizontally(role(:dialog))
+    panel = tab.bounding_box(role(:dialog))
     for box in boxes {
       expect box.x >= 0.0 and box.x + box.width <= 390.0
       expect box.y >= 0.0 and box.y + box.height <= 700.0
+      expect box.y >= panel.y and box.y + box.height <= panel.y + panel.height
     }
 
     tab.press("escape")
