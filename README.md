@@ -31,32 +31,47 @@ keys, and the example "A tangle to mend" has every kind of finding.
 
 ## The rules that it keeps
 
+A region is *solid* if its cells make one whole rectangle, *left out* if it has none, and otherwise
+*misshapen*. To *bend* a solid region is to make it misshapen.
+
 | Rule | Proved, for every design | Only tested |
 |-|-|-|
-| Style rules are produced only when every region is one solid rectangle. | There's a style sheet exactly when no region is misshapen in any layout, which is exactly when no error is listed. A region is called solid exactly when it has every cell of a rectangle and no other. | Writing that sheet out as CSS. |
-| Each screen width belongs to exactly one layout. | Each whole width from 0 up is in one layout, whatever is split, moved or removed. It gets that layout's part of the sheet, and no other. | The media queries, and that fractional widths have no gap either. |
-| A region that's left out of a layout is reported, and explicitly hidden there. | It's listed as left out, and the sheet hides it, exactly when it has no cell there. | The `display: none !important`, and that it holds against your own styles. |
-| A misshapen region is offered the smallest repair. | It's listed, and always has a repair. That leaves it solid, and neither wipes out another region nor bends a solid one. No other such rectangle changes fewer cells. The cells that it's said to add and erase are those that it does. | How ties are settled. |
-| A repair takes from other regions exactly the cells that it says it takes. | The regions that it lists are exactly the others that lose cells, in the order in which they were passed, and each one's count is the number that it loses. | That the page passes the layout's grid and the reading order, and the sentence that it writes. |
-| The widths at which a region is too narrow are found. | Measured from the layout's own columns, least widths, gaps, margins and maximum, a solid region is listed exactly when it's too narrow at some checked whole width. The range has all those widths and no others, and the width quoted is the region's at the first of them, rounded down. A grid that overflows is listed in the same way, and is said to exceed its maximum exactly when it fits no screen. | That a browser sizes columns as the claims do, which take a share to be as large as there's room for. |
-| Least widths and the maximum are kept to. | The width that's worked out for a region is never less than the least width of any of its columns. Unless the grid overflows, that width and the margins fit both the screen and the maximum. | Writing them out as CSS, and the centering. |
+| Style rules are produced only when every region is one solid rectangle. | There are style rules exactly when no region is misshapen in any layout, which is exactly when no error is listed. | |
+| Each screen width belongs to exactly one layout. | Each whole width from 0 up is in one layout, whatever is split, moved or removed. It gets that layout's rules, and no other's. | That there's no gap at a fractional width, such as 599.5 px. |
+| A region that's left out of a layout is reported, and explicitly hidden there. | It's listed as left out, and marked to be hidden, exactly when it has no cell there. | That it stays hidden against your own styles. |
+| A misshapen region is offered the smallest repair. | It's listed, and always has a repair that makes it solid without wiping out or bending another region. No other such repair changes fewer cells. It adds and erases just the cells that it says. | How ties are settled. |
+| A repair takes from other regions exactly the cells that it says it takes. | It names each other region that loses cells, with the number that it loses, and names no more. | That they're named in reading order. |
+| The widths at which a region is too narrow are found. | A solid region is listed exactly when it's under its minimum width on some screen, from "Narrowest screen" up. The range has all those screens and no others, and the width quoted is the region's on the first, rounded down. A grid that doesn't fit is listed in the same way, and its maximum is blamed exactly when it fits no screen. | |
+| Least widths and the maximum are kept to. | A region is never narrower than the least width of any of its columns. Unless the grid doesn't fit, the region and the margins fit both the screen and the maximum. | The centering. |
 | A region with a fitting row is never shorter than its content. | Nothing, since it's the browser that sizes rows. | All of it, in Chromium. |
 | There's a warning when visual order departs from reading order. | There's one exactly when some two painted regions are seen out of order. Each step of the reading order that goes backward has its own, and every warning names two regions that really are out of order. | Making the reading order follow a layout. |
-| The list of checks can be trusted. | It has each of the findings above, under the right layout. It has none that's false and none twice, and the most serious come first. | Which are warnings and which are notes, their wording, and their buttons. |
-| Splitting or removing a layout leaves the others alone. | The others keep their paint, tracks, spacing, maximums and names. After a split no screen looks any different, and after a removal only the removed layout's screens do. | That the page passes the layout that was chosen. |
-| Changing a track never bends a solid region. | Resizing changes no paint. Duplicating repeats that track's paint, removing drops it, and the rest is kept. A solid region stays solid, or is left out if it lay wholly in the removed track. For a move the rule is checked on every call, and the check is proved exact: a move to a neighbor's place is refused just when it would bend a solid region, and those are the regions that are listed. | That the page passes the track that was chosen, disables the button and names the regions. |
-| A move loses no paint and no size. | The two tracks exchange their paint and their sizing, least sizes included. Every region has as many cells as before. | That the page passes the track and the side that were chosen. |
-| A move changes nothing outside those two tracks. | The other tracks and their paint, the layout's name, spacing and maximum, the other layouts, the breakpoints, the regions and their reading order all stay as they were. | That the page passes the layout in view, and that a double click doesn't paint. |
+| The list of checks can be trusted. | It has each of the findings above, under the right layout. It has none that's false and none twice, and the most serious come first. | Which are warnings and which are notes. |
+| Splitting or removing a layout leaves the others alone. | The others keep their paint, tracks, spacing, maximums and names. After a split no screen looks any different, and after a removal only the removed layout's screens do. | |
+| Changing a row or a column never bends a solid region. | Resizing one changes no paint. Duplicating repeats its paint, removing drops it, and the rest is kept. A solid region stays solid, or is left out if it lay wholly in what was removed. Each move is checked as it's made, and is refused exactly when there's no neighbor on that side or it would bend a solid region. The regions that it's said to break up are those that it would. | |
+| A move loses no paint and no size. | The two rows or columns exchange their paint and their sizing, least sizes included. Every region has as many cells as before. | |
+| A move changes nothing outside those two rows or columns. | The rest of the grid, the layout's name, spacing and maximum, the other layouts, the breakpoints, the regions and their reading order all stay as they were. | That a double click on a move doesn't paint. |
 
-It's also proved that no two regions share a name, that changing one region's settings changes no
-other's, that removing a region erases its paint and nobody else's, and that all the paint in a file
-that's opened belongs to some region. Adding or reordering regions loses none, a moved region goes to
-the place that was asked for, and a moved breakpoint goes as near as its neighbors allow. No grid has
-a column that fits its content, or a sharing row with a least size.
+It's also proved that:
 
-**Where the proofs stop.** They go as far as the list of findings and the sheet, and say nothing of
-a call that panics or never ends. All that's drawn or pressed is only tested, as are Undo, saving,
-which names CSS accepts, that a good file opens again, and that an earlier one gives the same CSS.
+- No two regions share a name, and changing one region's settings changes no other's.
+- Removing a region erases its paint and nobody else's.
+- Adding or reordering regions loses none, and a moved region goes to the place that was asked for.
+- A moved breakpoint goes as near to the width that was asked for as its neighbors allow.
+- All the paint in a file that's opened belongs to some region.
+- No column fits its content, and no sharing row has a least size.
+
+**Where the proofs stop.** They say nothing of a crash or a hang, and these gaps apply to every rule:
+
+- **The page itself is only tested.** That's all that it draws or words, and that a button acts on the
+  layout, row or column that you chose and keeps the result. A double click on Duplicate, on Remove or
+  in the dialog that replaces a design can also paint the cell beneath, and so bend a region
+  (see REVIEWS.md).
+- **The text of the CSS is only tested,** as is which names CSS accepts. What's proved is which grid
+  each width gets, and which regions it hides.
+- **The proved widths are the page's own arithmetic,** for screens of whole pixels with no scrollbar.
+  That a browser arrives at the same widths is only tested.
+- **Undo and saving are only tested,** as is that a good file opens again, and that one from an earlier
+  version gives the same CSS.
 
 **The downloaded code** is tested by site/test/exported_page.mjs. It has Chromium lay out the CSS and
 the whole page of 19 designs, on both sides of each breakpoint and half a pixel below it. Each
