@@ -60,3 +60,66 @@ were 130 ms apart, in a 1440 by 900 window unless it says otherwise.
   says so, but the dialog names only reloading and closing the tab.
 - **Should a click that closes a track's panel also paint?** Open a column's panel and click a cell
   beside it. The panel closes, and the cell is painted with the region in hand.
+
+## 2027-01-08, a second review, at 5479864
+
+The code is as it was for the review above, so its bugs stand. I looked at what it left: typing, the
+keys, touch (as Chromium emulates it), and edits that are interrupted.
+
+These found nothing wrong:
+- About 7,700 random clicks, drags, keys and typed numbers, a third of them by touch, with Undo or a
+  second tab's edit in the middle of some drags. Nothing crashed. After each, the canvas, the fields
+  and the preview agreed with the saved design, except twice, when a field stuck as in bug 2.
+- Typing a value and, without Enter, using Save, Download, Copy, Undo, another layout or another
+  region. Layout names with emoji, quotes or Arabic. Undo on a Russian keyboard, and with Caps Lock.
+- Double clicks on the fixes, "Remove region" and "Remove this layout", and Undo during a reordering.
+- The preview's choice of layout on both sides of each breakpoint, with its scrollbar showing.
+- Opening a file twice, files with negative or huge ids, Back after an edit in another tab, and
+  blocked storage, which the page reports.
+
+### Bugs, worst first
+
+Each input starts from a fresh page. Bugs 1 and 2 are in a 1440 by 900 window.
+
+**1. Ctrl+Z in a panel that has just been opened takes back an older edit, and keeps the latest.**
+- Input: pick sidebar, type 300 in "Min. width", and press Enter. Click "Add a row", open the new
+  row's panel, and press Ctrl+Z without typing anything. Then click the heading "Preview".
+- Right answer: the new row goes, since Help gives that key for Undo, or at worst nothing happens.
+  Either way sidebar still needs 300 px.
+- What it did: the row stayed, and sidebar's minimum went back to 220, which was saved. The warning
+  "sidebar is too narrow at 1024 px and up" went away, and Redo was disabled.
+- Gap and "Narrowest screen" go the same way. Set Gap to 40, make column 1 300 px, close its panel,
+  open it again, press Ctrl+Z and click a region. The column is still 300 px, and Gap is 24.
+- The change is a step of its own, so the Undo button takes it back if she notices before a reload.
+
+**2. After that same key, a number field can stick, and show a value that the design doesn't have.**
+- Input: type 40 in Gap, press Enter, and click Undo. Open column 1's panel, press Ctrl+Z and then
+  Escape, and click Redo.
+- Right answer: Gap shows 40, as the design has it.
+- What it did: Gap showed 24, while the saved design and the copied CSS had 40. It still showed 24
+  after I opened "Dashboard", whose gap is 16. Clicking into the field and leaving it puts it right.
+- "Narrowest screen" likewise showed 320 while the checks began at 700, so it seemed that widths had
+  passed which were never checked.
+- It needs no Undo button: enter a "Screen width" of 1400, pick Tablet, open column 1's panel, and
+  press Ctrl+Z and Escape. The field then says 768 on Phone (390 px) and on Desktop (1280 px).
+
+**3. On a phone's touch screen, the page is wider than the screen.** This hides controls, and loses
+nothing. The exact widths will vary with the phone's font.
+- Input: open the page on a touch screen that's 360 px wide, and tap column 4's size.
+- Right answer: the top bar and the panel fit, as they do in a 390 px window with a mouse. README.md
+  has the panels stack on a phone so that they don't scroll sideways.
+- What it did: the page was 419 px wide. Help was off the screen, and the panel ran 37 px past the
+  edge, through "Share the leftover". She has to pan sideways to see them.
+- The page was as wide on screens of 320, 375, 390 and 412 px. At 390, Help reads "He". The ticket's
+  case 7 still holds there.
+
+### For the owner to decide
+
+- **Should an open tab keep its design when the browser's site data is cleared?** It goes back to the
+  magazine at once, with no message and with Undo disabled, so she has no chance to use Save.
+- **Should the page work in a high-contrast theme?** With forced colors, painted and empty cells look
+  alike, the preview is only its captions, and the chosen layout's name is white on light gray.
+- **Should a pinch on the canvas paint?** It doesn't zoom. One finger paints the cells that it crosses,
+  which can bend a solid region.
+- **Should there be a way to get back a kept design that can't be read?** As README.md says, its text
+  goes to `design.unread`. It's safe there, but only the browser's developer tools can reach it.
