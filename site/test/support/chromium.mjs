@@ -71,6 +71,8 @@ async function openTab({ next, send }) {
   await send("Browser.setDownloadBehavior", { behavior: "deny" });
 
   return {
+    send: (method, params) => send(method, params, sessionId),
+
     async visit(url) {
       await Promise.all([next("Page.loadEventFired"), send("Page.navigate", { url }, sessionId)]);
     },

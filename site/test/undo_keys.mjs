@@ -1,0 +1,59 @@
+#!/usr/bin/env node
+// Presses the keys for Undo and Redo in Chromium, which has an undo of its own for fields.
+import assert from "node:assert/strict";
+import { withTab } from "./support/chromium.mjs";
+import { freshVisit, magazine } from "./support/person.mjs";
+
+const withFifthRow = `${magazine}/mfff`;
+
+async function checkInNewPanel(she) {
+  await she.click("Paint sidebar");
+  await she.enter("Min. width", "300");
+  await she.click("Add a row");
+  await she.click({ css: "#track-row-4" });
+  await she.press("ctrl+z");
+  await she.click("Preview");
+
+  const { picture, fields, checks } = await she.look();
+  assert.deepEqual([picture, fields["Min. width"]], [magazine, "300"]);
+  const warning =
+    "sidebar is too narrow at 1024 px and up. It needs 300 px, and gets as little as 280 px.";
+  assert.ok(checks.includes(warning));
+  await she.click("Redo");
+  assert.equal((await she.look()).picture, withFifthRow);
+}
+
+async function checkInReopenedPanel(she) {
+  async function state() {
+    const { tracks, fields, canUndo } = await she.look();
+    return [tracks[0], fields.Gap, canUndo];
+  }
+
+  await she.enter("Gap", "40");
+  await she.click("Column 1: 220px");
+  await she.enter("Size", "300");
+  await she.press("Escape");
+  await she.click("Column 1: 300px");
+  await she.press("ctrl+z");
+  assert.deepEqual(await state(), ["220px", "40", true]);
+  await she.press("ctrl+shift+z");
+  assert.deepEqual(await state(), ["300px", "40", true]);
+  await she.press("ctrl+z", "ctrl+z");
+  await she.click("Preview");
+  assert.deepEqual(await state(), ["220px", "24", false]);
+}
+
+async function checkWhileTyping(she) {
+  await she.click("Add a row");
+  await she.type("Gap", "4");
+  await she.press("ctrl+z");
+  await she.click("Preview");
+  const { picture, fields } = await she.look();
+  assert.deepEqual([picture, fields.Gap], [withFifthRow, "24"]);
+}
+
+const checks = [checkInNewPanel, checkInReopenedPanel, checkWhileTyping];
+
+await withTab(process.env.SITE, async (tab, painter) => {
+  for (const check of checks) await check(await freshVisit(tab, painter));
+});
