@@ -52,7 +52,36 @@ async function checkWhileTyping(she) {
   assert.deepEqual([picture, fields.Gap], [withFifthRow, "24"]);
 }
 
-const checks = [checkInNewPanel, checkInReopenedPanel, checkWhileTyping];
+async function checkGapFollows(she) {
+  await she.enter("Gap", "40");
+  await she.click("Undo");
+  await she.click("Column 1: 220px");
+  await she.press("ctrl+z", "Escape");
+  await she.click("Redo");
+  assert.equal((await she.look()).fields.Gap, "40");
+  for (const button of ["Examples", "Dashboard", "Replace it"]) await she.click(button);
+  assert.equal((await she.look()).fields.Gap, "16");
+}
+
+async function checkScreenWidthFollows(she) {
+  const band = (place) => ({ css: `.band:nth-of-type(${place})` });
+  await she.enter("Screen width", "1400");
+  await she.click(band(2));
+  await she.click({ css: "#track-column-0" });
+  await she.press("ctrl+z", "Escape");
+  for (const [place, width] of [[1, "390"], [3, "1280"]]) {
+    await she.click(band(place));
+    assert.equal((await she.look()).fields["Screen width"], width);
+  }
+}
+
+const checks = [
+  checkInNewPanel,
+  checkInReopenedPanel,
+  checkWhileTyping,
+  checkGapFollows,
+  checkScreenWidthFollows,
+];
 
 await withTab(process.env.SITE, async (tab, painter) => {
   for (const check of checks) await check(await freshVisit(tab, painter));
