@@ -1,7 +1,7 @@
 import json
 import test_tabs { BrowserTab, css, open_tab, role }
 import ../rules/examples { Example }
-import ../steps { enter, open_with_steps_both_ways }
+import ../steps { enter, first_picture, open_with_steps_both_ways, picture }
 
 with test_tabs
 
@@ -141,4 +141,59 @@ test "emptying the field removes the maximum, and one Undo brings it back" {
   expect tab.value("Max. page width") == "620"
   tab.click("Undo")
   expect tab.value("Max. page width") == "" and tab.is_disabled("Undo")
+}
+
+// The fields for text, as in `fields`.
+const text_fields: List<(Text, Text)> = [("", "Name"), ("", "Layout name"), ("", "New region")]
+
+test "in any field, Undo's keys act on the typing if there is any, and otherwise on the design" {
+  set_time_limit(3m)
+  (opener, field) = each(fields + text_fields)
+  typed = if text_fields.has((opener, field)) { "top" } else { "12" }
+  tab = open_with_steps_both_ways()
+  painted = tab.stored(:local, "design")
+  if not opener.is_empty() { tab.press_in(opener, "enter") }
+  as_it_was = tab.value(field)
+
+  tab.type(field, typed)
+  with_typing = tab.stored(:local, "design")
+  for _ in 0..2 {
+    tab.press("ctrl+shift+z")
+    expect tab.value(field) == typed and tab.stored(:local, "design") == with_typing
+    tab.press("ctrl+z")
+    expect tab.value(field) == as_it_was and tab.stored(:local, "design") == painted
+  }
+
+  tab.press("ctrl+z")
+  expect picture(tab) == first_picture and tab.is_disabled("Undo")
+  for _ in 0..2 { tab.press("ctrl+shift+z") }
+  expect picture(tab) == "hhhh/maas/haas/hfff" and tab.value(field) == as_it_was
+}
+
+test "taking back the typing leaves what another tab saved during it" {
+  tab = open_tab("/")
+  tab.click("Column 1: 220px")
+  tab.type("Size", "300")
+  newer = json.encode(Example.dashboard.design())
+  tab.store(:local, "design", newer)
+  tab.press("ctrl+z")
+  expect tab.value("Size") == "200" and tab.stored(:local, "design") == newer
+}
+
+test "Undo's keys go on working when they remove the field that was typed in" {
+  tab = open_tab("/")
+  enter(tab, "Gap", "40")
+  tab.click("Add a row")
+  tab.click(css("#track-row-4"))
+  tab.type("At least", "50")
+  for _ in 0..3 { tab.press("ctrl+z") }
+  expect picture(tab) == first_picture and tab.value("Gap") == "24"
+}
+
+test "Undo takes back text that's no number from an empty field" {
+  tab = open_tab("/")
+  tab.type("Max. page width", "3e")
+  tab.press("ctrl+z")
+  tab.press("enter")
+  expect tab.count(css("#easel input:invalid")) == 0 and not tab.is_visible(refusal)
 }

@@ -82,7 +82,7 @@ async function openTab({ next, send }) {
       const expression = `(${inPage})(...${JSON.stringify(values)})`;
       const options = { expression, awaitPromise: true, returnByValue: true };
       const { result, exceptionDetails } = await send("Runtime.evaluate", options, sessionId);
-      if (exceptionDetails) throw new Error(result.description);
+      if (exceptionDetails) throw new Error(exceptionDetails.exception.description);
       return result.value;
     },
   };

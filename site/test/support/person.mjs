@@ -77,6 +77,11 @@ export function personAt(tab) {
       }
     },
 
+    // As Undo in the browser's own menus does.
+    async undoByMenu() {
+      await tab.send("Input.dispatchKeyEvent", { type: "keyDown", commands: ["undo"] });
+    },
+
     async type(field, text) {
       await person.click(field);
       await person.press("ctrl+a", ...text);
