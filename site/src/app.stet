@@ -16,7 +16,10 @@ import ./views/top_bar { TopBar }
 view Page() {
   <div
     class="app"
-    on.mount={typing.finish_before_drags(element)}
+    on.mount={
+      typing.finish_before_drags(element)
+      commands.take_over_undo(element)
+    }
     on.keydown={commands.press(event)}
   >
     <TopBar/>

@@ -7,20 +7,20 @@ import ../state/screens
 import ./canvas { Canvas }
 import ./colors { hue_of }
 import ./number_field { NumberField }
+import ./text_field { TextField }
 import ./tracks { TrackSizes }
 
 pub view Easel() {
   <section class="panel" id="easel" aria-label="Painter">
     <header>
       <div class="title">
-        <input
+        <TextField
           class="layout-name"
           key={editor.index}
           aria-label="Layout name"
-          autocomplete="off"
           maxlength="24"
-          value={editor.layout.name}
-          on.change={screens.rename_layout(value)}
+          text={editor.layout.name}
+          on.set={screens.rename_layout(value)}
         />
         <button
           class="ghost icon small"

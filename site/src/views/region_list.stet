@@ -4,10 +4,12 @@ import extra/sortable { Sortable }
 import ../rules/names { read_name }
 import ../rules/regions { Region, Tag, max_least_width, max_regions }
 import ../rules/shape { shape_of }
+import ../state/drafts
 import ../state/editor
 import ../state/painter
 import ./colors { hue_of }
 import ./number_field { NumberField }
+import ./text_field { TextField }
 
 pub view RegionList() {
   <section class="panel regions" aria-label="Regions">
@@ -55,8 +57,9 @@ view Swatch(region: Region) {
 }
 
 view NewRegion() {
-  var typed = ""
   var complaint = ""
+  live draft = drafts.draft(on.take_back: @complaint = "")
+  live typed = @draft.text else ""
 
   fn add() {
     editor.change(it => painter.pick_region(it.regions.add(read_name(@typed)))) catch error {
@@ -64,7 +67,7 @@ view NewRegion() {
       return
     }
 
-    @typed = ""
+    _ = @draft.end()
   }
 
   if editor.regions.is_full() {
@@ -75,8 +78,14 @@ view NewRegion() {
         aria-label="New region"
         placeholder="New region"
         autocomplete="off"
-        value={edit @typed}
-        on.input={@complaint = ""}
+        value={@typed}
+        on.input={
+          @draft.note(value)
+          @complaint = ""
+        }
+        on.keydown={@draft.press(event)}
+        // Other edits may be made before she's back, and Undo is then for those.
+        on.blur={if @typed.is_empty() { _ = @draft.end() }}
       />
       <button class="icon" aria-label="Add region"><Icon name={icons.plus}/></button>
     </form>
@@ -102,7 +111,7 @@ view Settings(region: Region) {
   >
     <label class="field">
       "Name"
-      <input autocomplete="off" value={region.name[..]} on.change={rename(value)}/>
+      <TextField text={region.name} on.set={rename(value)}/>
     </label>
     <Complaint text={@complaint}/>
     <label class="field">
