@@ -48,18 +48,38 @@ async function look() {
 
 const keyCodes = { Backspace: 8, Tab: 9, Enter: 13, Escape: 27, ArrowUp: 38 };
 
-export function personAt(tab) {
-  async function clickAt(point, clickCount = 1) {
-    await tab.send("Input.dispatchMouseEvent", { type: "mouseMoved", ...point });
-    for (const type of ["mousePressed", "mouseReleased"]) {
-      await tab.send("Input.dispatchMouseEvent", { type, ...point, button: "left", clickCount });
+function personAt(tab, isTouch) {
+  // The times are given, so that a slow machine doesn't part the halves of a double click.
+  async function pressAt(point, clickCount = 1, time = Date.now()) {
+    const timestamp = time / 1000;
+    if (isTouch) {
+      for (const [type, touchPoints] of [["touchStart", [point]], ["touchEnd", []]]) {
+        await tab.send("Input.dispatchTouchEvent", { type, touchPoints, timestamp });
+      }
+    } else {
+      await tab.send("Input.dispatchMouseEvent", { type: "mouseMoved", ...point, timestamp });
+      for (const type of ["mousePressed", "mouseReleased"]) {
+        const event = { type, ...point, button: "left", clickCount, timestamp };
+        await tab.send("Input.dispatchMouseEvent", event);
+      }
     }
   }
 
+  const find = async (target) => ("x" in Object(target) ? target : tab.run(middleOf, target));
+
   const person = {
     look: () => tab.run(look),
+    find,
 
-    click: async (target) => clickAt(await tab.run(middleOf, target)),
+    click: async (target) => pressAt(await find(target)),
+
+    // A finger doesn't come down twice in just the same place.
+    async doubleClick(target) {
+      const { x, y } = await find(target);
+      const time = Date.now();
+      await Promise.all([pressAt({ x, y }, 1, time), pause(130)]);
+      await pressAt({ x: isTouch ? x + 18 : x, y }, 2, time + 130);
+    },
 
     // Each is a key, after any of "ctrl+" and "shift+".
     async press(...chords) {
@@ -97,12 +117,13 @@ export function personAt(tab) {
 }
 
 // Opens the page as on a first visit.
-export async function freshVisit(tab, painter, { width = 1440 } = {}) {
+export async function freshVisit(tab, painter, { width = 1440, isTouch = false } = {}) {
   await tab.visit("about:blank");
   const origin = new URL(painter).origin;
   await tab.send("Storage.clearDataForOrigin", { origin, storageTypes: "all" });
-  const screen = { width, height: 900, deviceScaleFactor: 1, mobile: false };
+  const screen = { width, height: 900, deviceScaleFactor: 1, mobile: isTouch };
   await tab.send("Emulation.setDeviceMetricsOverride", screen);
+  await tab.send("Emulation.setTouchEmulationEnabled", { enabled: isTouch });
   await tab.visit(painter);
-  return personAt(tab);
+  return personAt(tab, isTouch);
 }
