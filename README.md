@@ -49,7 +49,7 @@ A region is *solid* if its cells make one whole rectangle, *left out* if it has 
 | Splitting or removing a layout leaves the others alone. | The others keep their paint, tracks, spacing, maximums and names. After a split no screen looks any different, and after a removal only the removed layout's screens do. | |
 | Changing a row or a column never bends a solid region. | Resizing one changes no paint. Duplicating repeats its paint, removing drops it, and the rest is kept. A solid region stays solid, or is left out if it lay wholly in what was removed. Each move is checked as it's made, and is refused exactly when there's no neighbor on that side or it would bend a solid region. The regions that it's said to break up are those that it would. | |
 | A move loses no paint and no size. | The two rows or columns exchange their paint and their sizing, least sizes included. Every region has as many cells as before. | |
-| A move changes nothing outside those two rows or columns. | The rest of the grid, the layout's name, spacing and maximum, the other layouts, the breakpoints, the regions and their reading order all stay as they were. | That a double click on a move doesn't paint. |
+| A move changes nothing outside those two rows or columns. | The rest of the grid, the layout's name, spacing and maximum, the other layouts, the breakpoints, the regions and their reading order all stay as they were. | That a double click on a button doesn't paint. |
 
 It's also proved that:
 
@@ -63,9 +63,7 @@ It's also proved that:
 **Where the proofs stop.** They say nothing of a crash or a hang, and these gaps apply to every rule:
 
 - **The page itself is only tested.** That's all that it draws or words, and that a button acts on the
-  layout, row or column that you chose and keeps the result. A double click on Duplicate, on Remove or
-  in the dialog that replaces a design can also paint the cell beneath, and so bend a region
-  (see REVIEWS.md).
+  layout, row or column that you chose and keeps the result.
 - **The text of the CSS is only tested,** as is which names CSS accepts. What's proved is which grid
   each width gets, and which regions it hides.
 - **The proved widths are the page's own arithmetic,** for screens of whole pixels with no scrollbar.
@@ -132,8 +130,9 @@ miss a save in the last few milliseconds.
 - The panel follows a moved track, and a screen reader hears its new place. The focus stays on the
   button that was pressed. If that's now disabled it goes to the panel's title, so that one Enter too
   many does nothing. Undo and Redo don't move the panel.
-- For half a second after a click on a move, a press in the same spot doesn't paint, since the panel
-  may have gone from under the pointer.
+- For half a second after a click or a tap on anything else, a press in the same spot doesn't paint or
+  move the slider, since a panel, a menu or a dialog may have gone from under the pointer. The same
+  spot is within 16 px for a mouse, and 32 px for a finger or a pen.
 - Each move is one Undo step, after that of any size that was being typed. Swapping two tracks that
   are just alike makes none, and leaves Redo as it was.
 - A design has up to 12 regions and 6 layouts, and a grid has up to 12 rows and 12 columns.

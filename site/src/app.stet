@@ -3,6 +3,7 @@ import widgets/dialog
 import widgets/toasts
 import widgets/tooltips
 import ./state/commands
+import ./state/double_press
 import ./state/editor
 import ./state/typing
 import ./views/checks { Checks }
@@ -21,6 +22,8 @@ view Page() {
       commands.take_over_undo(element)
     }
     on.keydown={commands.press(event)}
+    on.pointerdown={double_press.note(event)}
+    on.pointerup={double_press.note(event)}
   >
     <TopBar/>
     if editor.is_unreadable {

@@ -4,6 +4,7 @@ import page
 import extra/panes/divider { Divider }
 import ../rules/findings { findings_in }
 import ../rules/layouts { Widths, max_breakpoint, max_layouts }
+import ../state/double_press
 import ../state/editor
 import ../state/screens
 import ./number_field { NumberField }
@@ -18,6 +19,8 @@ fn percent_of(widths: Widths) -> F64 {
 }
 
 pub view Ruler() {
+  var is_second_press = false
+
   <section class="panel widths" aria-label="Screen widths">
     <div class="controls">
       <NumberField
@@ -53,7 +56,9 @@ pub view Ruler() {
         min="0"
         max={screens.extent}
         value={editor.width}
-        on.input={editor.look_at(value)}
+        on.pointerdown={@is_second_press = double_press.is_second(event)}
+        on.keydown={@is_second_press = false}
+        on.input={if not @is_second_press { editor.look_at(value) }}
       />
     </div>
   </section>

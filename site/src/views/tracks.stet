@@ -3,7 +3,6 @@ import icons { Icon }
 import widgets/menus { Popover }
 import ../rules/grid { Axis, max_tracks }
 import ../rules/track { Track, max_pixels, max_shares }
-import ../state/double_press
 import ../state/editor
 import ./number_field { NumberField }
 
@@ -232,10 +231,7 @@ view MoveButtons(axis: Axis, index: Size, focused: Direction?, on.move: Directio
         class="small"
         disabled={not can_move(index, direction)}
         autofocus={focused == direction}
-        on.click={
-          double_press.note_first(event)
-          on.move(direction)
-        }
+        on.click={on.move(direction)}
       >
         match direction {
           :up => <Icon name={icons.arrow_up}/>
