@@ -61,7 +61,7 @@ function launch(profile) {
     return result;
   }
 
-  return { child, next, send };
+  return { child, closed: once(child, "close"), next, send };
 }
 
 async function openTab({ next, send }) {
@@ -88,17 +88,38 @@ async function openTab({ next, send }) {
   };
 }
 
-// Calls `steps` with a tab and the site's address, and then stops all that it started.
+// Gives none of its processes a chance to write anything more.
+async function kill({ send, closed }) {
+  const { processInfo } = await send("SystemInfo.getProcessInfo");
+  const isMain = (it) => it.type === "browser";
+  for (const { id } of processInfo.toSorted((one, other) => isMain(one) - isMain(other))) {
+    try {
+      process.kill(id, "SIGKILL");
+    } catch (error) {
+      if (error.code !== "ESRCH") throw error;
+    }
+  }
+
+  await closed;
+}
+
+// Calls `steps` with a tab and the site's address, and then stops all that it started. `steps` also
+// gets a function that kills the browser, starts it with the same profile, and gives a new tab.
 export async function withTab(site, steps) {
   const profile = await mkdtemp(join(tmpdir(), "painter-"));
   const server = await serve(site);
-  const browser = launch(profile);
-  const closed = once(browser.child, "close");
+  let browser = launch(profile);
+  async function killAndRestart() {
+    await kill(browser);
+    browser = launch(profile);
+    return openTab(browser);
+  }
+
   try {
-    await steps(await openTab(browser), `http://127.0.0.1:${server.address().port}/`);
+    await steps(await openTab(browser), `http://127.0.0.1:${server.address().port}/`, killAndRestart);
   } finally {
     browser.child.kill();
-    await closed;
+    await browser.closed;
     server.close();
     await rm(profile, { recursive: true, force: true, maxRetries: 20 });
   }

@@ -48,7 +48,7 @@ async function look() {
 
 const keyCodes = { Backspace: 8, Tab: 9, Enter: 13, Escape: 27, ArrowUp: 38 };
 
-function personAt(tab, isTouch) {
+export function personAt(tab, isTouch = false) {
   // The times are given, so that a slow machine doesn't part the halves of a double click.
   async function pressAt(point, clickCount = 1, time = Date.now()) {
     const timestamp = time / 1000;
