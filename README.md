@@ -136,9 +136,12 @@ miss a save in the last few milliseconds.
 - Each move is one Undo step, after that of any size that was being typed. Swapping two tracks that
   are just alike makes none, and leaves Redo as it was.
 - A design has up to 12 regions and 6 layouts, and a grid has up to 12 rows and 12 columns.
-- A browser that's killed may lose the last few seconds of edits.
+- An edit that's five seconds old outlasts a browser that's killed. It comes back a moment after the
+  page opens.
+- A design that an earlier version of the page kept is shown until the first edit, which is kept in a
+  new place. From then on, a tab that's still running that version shares nothing until it's reloaded.
 - If the kept design can't be read, the page says so and shows an example. The next edit moves its
-  text to the key `design.unread`, which the page never shows.
+  text to the key `design.unread`, which the page never shows. An earlier version's stays where it was.
 
 ## The code
 

@@ -23,11 +23,11 @@ test "a double click on a repair makes only that repair" {
 
 test "a damaged design is reported" {
   tab = open_tab("/")
-  tab.store(:local, "design", "[]")
+  tab.store(:unsent, "design", "[]")
   tab.reload()
   expect tab.is_visible("The design that this browser kept couldn’t be read, so here’s an example.")
   tab.click(cell(2, 1))
-  expect picture(tab) == "hhhh/haas/maas/mfff" and tab.stored(:local, "design.unread") == "[]"
+  expect picture(tab) == "hhhh/haas/maas/mfff" and tab.stored(:unsent, "design.unread") == "[]"
 }
 
 test "nothing that's done at random breaks the page" {

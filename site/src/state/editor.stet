@@ -17,10 +17,17 @@ data Drag { dragger: Dragger, draft: Design }
 
 data Outdated {}
 
+// Where earlier versions of the page kept the design. It's only read, and stands in until the first
+// edit. Copying it as the page opens could replace what's still to come back after a crash.
+live earlier_store = storage.slot("design", Example.magazine.design(), from_text: read_design)
+var is_earlier_outdated = Storage.get(:unsent, "design") is not none
+
+// Only this area is on disk in time to outlast a browser that's killed.
 live store = storage.slot(
   "design",
-  Example.magazine.design(),
+  if @is_earlier_outdated { Example.magazine.design() } else { @earlier_store.value },
   from_text: read_design,
+  area: :unsent,
   on.outside_change: forget_history(),
 )
 
@@ -46,7 +53,10 @@ pub live layout = @layouts.all[@index]
 pub live grid = @layout.grid
 pub live styles = sheet_for(@shown)
 pub live is_dragging = @held is not none
-pub live is_unreadable = @store.is_unreadable
+
+pub live is_unreadable =
+  @store.is_unreadable or (@store.found is none and @earlier_store.is_unreadable)
+
 pub live can_undo = @open_step is not none or @history.can_undo()
 pub live can_redo = @open_step is none and @history.can_redo()
 

@@ -1,7 +1,7 @@
 import json
-import test_tabs { BrowserTab, css, open_tab }
+import test_tabs { BrowserTab, css, open_blank_tab, open_tab }
 import ../rules/examples { Example }
-import ../steps { enter, open_with_steps_both_ways, picture }
+import ../steps { enter, first_picture, open_with_steps_both_ways, picture }
 
 with test_tabs
 
@@ -40,8 +40,8 @@ fn hold_and_move(tab: BrowserTab, pointer: Pointer, part: Draggable) {
 // Gives the design and the width in view, and then starts the page afresh.
 fn take_outcome(tab: BrowserTab) -> (Text?, Text) {
   tab.focus("Help")
-  outcome = (tab.stored(:local, "design"), tab.value("Screen width"))
-  tab.store(:local, "design", none)
+  outcome = (tab.stored(:unsent, "design"), tab.value("Screen width"))
+  tab.store(:unsent, "design", none)
   tab.type("Slide through the widths", "1280")
   outcome
 }
@@ -107,9 +107,9 @@ test "no edit is saved over a design that this tab hasn't seen, and the tab then
   kind = each(Edit.all)
   tab = open_with_steps_both_ways()
   newer = json.encode(Example.dashboard.design())
-  tab.store(:local, "design", newer, is_heard: false)
+  tab.store(:unsent, "design", newer, is_heard: false)
   make_edit(tab, kind)
-  expect tab.stored(:local, "design") == newer
+  expect tab.stored(:unsent, "design") == newer
   expect picture(tab) == "mttt/mttt/mcca/mooa"
   expect tab.is_disabled("Undo") and tab.is_disabled("Redo")
   expect tab.is_visible("Another tab has changed this design, so your last change wasn’t made.")
@@ -126,9 +126,57 @@ test "every edit is still made while the browser can't save it" {
     make_edit(tab, kind)
     tab.click("Save")
     files.push(tab.downloads()[0].text())
-    tab.store(:local, "design", none)
+    tab.store(:unsent, "design", none)
     tab.close()
   }
 
   expect files[1] == files[0]
+}
+
+const dashboard_picture = "mttt/mttt/mcca/mooa"
+const unreadable = "The design that this browser kept couldn’t be read, so here’s an example."
+
+fn open_with_earlier(kept: Str) -> BrowserTab {
+  tab = open_blank_tab()
+  tab.store(:local, "design", kept)
+  tab.visit("/")
+  tab
+}
+
+test "a design that an earlier version kept opens in every tab, and they share its edits" {
+  first = open_with_earlier(json.encode(Example.dashboard.design()))
+  second = open_tab("/")
+  expect picture(first) == dashboard_picture and picture(second) == dashboard_picture
+  enter(first, "Gap", "40")
+  enter(second, "Margin", "50")
+  first.reload()
+  for tab in [first, second] {
+    expect (picture(tab), tab.value("Gap"), tab.value("Margin")) == (dashboard_picture, "40", "50")
+  }
+}
+
+test "an earlier version's design doesn't come back once it has been replaced" {
+  tab = open_with_earlier(json.encode(Example.dashboard.design()))
+  tab.click("Examples")
+  tab.click("Magazine article")
+  tab.reload()
+  expect picture(tab) == first_picture
+}
+
+test "an earlier version's design doesn't pass for one that can't be read, but can be opened" {
+  tab = open_with_earlier(json.encode(Example.dashboard.design()))
+  tab.store(:unsent, "design", "[]")
+  tab.reload()
+  expect picture(tab) == first_picture and tab.is_visible(unreadable)
+  tab.click("Examples")
+  tab.click("Dashboard")
+  tab.reload()
+  expect picture(tab) == dashboard_picture and not tab.is_visible(unreadable)
+}
+
+test "an earlier version's design that can't be read is reported until the first edit, and is kept" {
+  tab = open_with_earlier("[]")
+  expect picture(tab) == first_picture and tab.is_visible(unreadable)
+  enter(tab, "Gap", "40")
+  expect not tab.is_visible(unreadable) and tab.stored(:local, "design") == "[]"
 }

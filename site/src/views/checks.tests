@@ -56,7 +56,7 @@ test "a long list is shown in full" {
   for number in 6..=12 { _ = design.regions.add("part-{number}") }
   for width in [1400, 1600, 1800] { design.layouts.split(width, "From {width}") }
   tab = open_tab("/")
-  tab.store(:local, "design", json.encode(design))
+  tab.store(:unsent, "design", json.encode(design))
   expect headlines(tab).size == 72
   expect headlines(tab)[71] == "part-12 is left out of From 1800."
 }
@@ -119,7 +119,7 @@ fn open_magazine_painted(desktop: Str) -> BrowserTab {
   var design = Example.magazine.design()
   design.change_layout(2, it => it.grid = grid_of(desktop))
   tab = open_tab("/")
-  tab.store(:local, "design", json.encode(design))
+  tab.store(:unsent, "design", json.encode(design))
   tab
 }
 
@@ -248,7 +248,7 @@ test "least widths count toward a grid that doesn't fit" {
   design.regions.set_least_width(3, 200)
   design.regions.set_least_width(2, 400)
   tab = open_tab("/")
-  tab.store(:local, "design", json.encode(design))
+  tab.store(:unsent, "design", json.encode(design))
   expect about_width(tab) == [
     "The grid doesn’t fit the screen at 320–509 px. Its fixed columns, least widths and spacing take 510 px.",
     "article is too narrow at 320–909 px. It needs 400 px, and gets as little as 0 px.",

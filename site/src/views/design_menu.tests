@@ -36,7 +36,7 @@ test "someone's own work is replaced only once they agree, by an example or by a
   (example, is_from_file) = (each(Example.all), each(false, true))
   tab = open_tab("/")
   enter(tab, "Gap", "40")
-  mine = tab.stored(:local, "design")
+  mine = tab.stored(:unsent, "design")
   offered = json.encode(example.design())
   for (answer, kept) in [("Cancel", copy mine), ("Replace it", some(copy offered))] {
     if is_from_file {
@@ -46,9 +46,9 @@ test "someone's own work is replaced only once they agree, by an example or by a
       tab.click(example.title)
     }
 
-    expect tab.stored(:local, "design") == mine
+    expect tab.stored(:unsent, "design") == mine
     tab.press_in(answer, "enter")
-    expect tab.stored(:local, "design") == kept
+    expect tab.stored(:unsent, "design") == kept
   }
 }
 
@@ -83,7 +83,7 @@ test "a saved file has the whole design, with its narrowest screen" {
   other = open_tab("/", browser: "other")
   open_file(other, tab.downloads()[0].body)
   expect other.value("Narrowest screen") == "280"
-  expect other.stored(:local, "design") == tab.stored(:local, "design")
+  expect other.stored(:unsent, "design") == tab.stored(:unsent, "design")
 }
 
 test "a file that isn't a design changes nothing" {

@@ -25,14 +25,14 @@ test "no part of a refused number takes effect, in any field, however it's left"
   (opener, field) = each(fields)
   tab = open_tab("/")
   before = json.encode(Example.magazine.design())
-  tab.store(:local, "design", before)
+  tab.store(:unsent, "design", before)
   for typed in ["99999", "2.5", "3e"] {
     for is_entered in [true, false] {
       if not opener.is_empty() { tab.press_in(opener, "enter") }
       tab.type(field, typed)
       if is_entered { tab.press("enter") }
       tab.click(css("h1"))
-      expect tab.stored(:local, "design") == before and tab.value("Screen width") == "1280"
+      expect tab.stored(:unsent, "design") == before and tab.value("Screen width") == "1280"
     }
   }
 }
@@ -54,7 +54,7 @@ fn designs_by(tab: BrowserTab, button: Str) -> List<Text?> {
   var designs = List<Text?>()
   while tab.is_enabled(button) {
     tab.press_in(button, "enter")
-    designs.push(tab.stored(:local, "design"))
+    designs.push(tab.stored(:unsent, "design"))
   }
 
   designs
@@ -109,10 +109,10 @@ test "a refused number leaves what another tab saved during the typing, in any f
   design.change_layout(2, it => it.grid.resize_track(:row, 0, :fit(30)))
   design.change_layout(2, it => it.grid.resize_track(:row, 1, :share(4)))
   newer = json.encode(design)
-  tab.store(:local, "design", newer, is_heard: each(true, false))
+  tab.store(:unsent, "design", newer, is_heard: each(true, false))
   for _ in 0..5 { tab.press("2") }
   tab.press("enter")
-  expect tab.stored(:local, "design") == newer and tab.is_disabled("Undo")
+  expect tab.stored(:unsent, "design") == newer and tab.is_disabled("Undo")
 }
 
 const refusal = "“Max. page width” takes a whole number from 1 to 4000."
@@ -124,10 +124,10 @@ test "a bad maximum is refused, and leaves the maximum, Undo and Redo alone" {
   enter(tab, "Max. page width", maximum)
   enter(tab, "Gap", "40")
   tab.click("Undo")
-  before = tab.stored(:local, "design")
+  before = tab.stored(:unsent, "design")
   tab.type("Max. page width", typed)
   leave(tab, each(WayOut.enter, WayOut.tab_key))
-  expect tab.is_visible(refusal) and tab.stored(:local, "design") == before
+  expect tab.is_visible(refusal) and tab.stored(:unsent, "design") == before
   expect tab.value("Max. page width") == maximum and tab.count(css("#easel input:invalid")) == 0
   expect tab.is_enabled("Redo") and tab.is_enabled("Undo") == (maximum != "")
 }
@@ -135,7 +135,7 @@ test "a bad maximum is refused, and leaves the maximum, Undo and Redo alone" {
 test "emptying the field removes the maximum, and one Undo brings it back" {
   tab = open_tab("/")
   for typed in ["620", ""] { enter(tab, "Max. page width", typed) }
-  expect tab.stored(:local, "design") == json.encode(Example.magazine.design())
+  expect tab.stored(:unsent, "design") == json.encode(Example.magazine.design())
   expect not tab.is_visible(refusal)
   tab.click("Undo")
   expect tab.value("Max. page width") == "620"
@@ -151,17 +151,17 @@ test "in any field, Undo's keys act on the typing if there is any, and otherwise
   (opener, field) = each(fields + text_fields)
   typed = if text_fields.has((opener, field)) { "top" } else { "12" }
   tab = open_with_steps_both_ways()
-  painted = tab.stored(:local, "design")
+  painted = tab.stored(:unsent, "design")
   if not opener.is_empty() { tab.press_in(opener, "enter") }
   as_it_was = tab.value(field)
 
   tab.type(field, typed)
-  with_typing = tab.stored(:local, "design")
+  with_typing = tab.stored(:unsent, "design")
   for _ in 0..2 {
     tab.press("ctrl+shift+z")
-    expect tab.value(field) == typed and tab.stored(:local, "design") == with_typing
+    expect tab.value(field) == typed and tab.stored(:unsent, "design") == with_typing
     tab.press("ctrl+z")
-    expect tab.value(field) == as_it_was and tab.stored(:local, "design") == painted
+    expect tab.value(field) == as_it_was and tab.stored(:unsent, "design") == painted
   }
 
   tab.press("ctrl+z")
@@ -175,9 +175,9 @@ test "taking back the typing leaves what another tab saved during it" {
   tab.click("Column 1: 220px")
   tab.type("Size", "300")
   newer = json.encode(Example.dashboard.design())
-  tab.store(:local, "design", newer)
+  tab.store(:unsent, "design", newer)
   tab.press("ctrl+z")
-  expect tab.value("Size") == "200" and tab.stored(:local, "design") == newer
+  expect tab.value("Size") == "200" and tab.stored(:unsent, "design") == newer
 }
 
 test "Undo's keys go on working when they remove the field that was typed in" {

@@ -30,7 +30,7 @@ test "a region is flagged up to the last width that the checks name" {
 test "the browser gives each region the width that was worked out for it" {
   set_time_limit(120s)
   tab = open_tab("/")
-  tab.store(:local, "design", json.encode(each(Example.magazine, Example.dashboard).design()))
+  tab.store(:unsent, "design", json.encode(each(Example.magazine, Example.dashboard).design()))
   for screen in [320, 599, 600, 1023, 1024, 1777] {
     enter(tab, "Screen width", "{screen}")
     scale = F64(screen) / tab.bounding_box(css(".screen")).width
@@ -65,7 +65,7 @@ test "every painted region has its fixed height, or else room for some content" 
       design.change_layout(0, it => it.grid.resize_track(:row, index, row))
     }
 
-    tab.store(:local, "design", json.encode(design))
+    tab.store(:unsent, "design", json.encode(design))
     boxes = tab.bounding_boxes(css(".mock")).sorted_by(box => box.y)
     expect boxes.size == 4
     for index, row in rows {
@@ -82,7 +82,7 @@ test "a fitting row has its least height or its 48 px of content, and none of th
   }
 
   tab = open_tab("/")
-  tab.store(:local, "design", json.encode(design))
+  tab.store(:unsent, "design", json.encode(design))
   enter(tab, "Screen width", "390")
   scale = 390.0 / tab.bounding_box(css(".screen")).width
   boxes = tab.bounding_boxes(css(".mock")).sorted_by(box => box.y)

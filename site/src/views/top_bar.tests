@@ -69,10 +69,10 @@ test "a tab that slept through another's work doesn't erase it" {
   tab = open_tab("/")
   newer = json.encode(Example.dashboard.design())
   tab.hide()
-  tab.store(:local, "design", newer, is_heard: false)
+  tab.store(:unsent, "design", newer, is_heard: false)
   tab.show()
   tab.click(cell(2, 2))
-  expect tab.stored(:local, "design") == newer
+  expect tab.stored(:unsent, "design") == newer
 }
 
 test "shortcuts work, except while typing" {

@@ -116,11 +116,11 @@ test "a size that's refused goes to neither track" {
 
 test "tracks that are just alike swap without a step, but a least width tells them apart" {
   tab = open_tab("/")
-  before = tab.stored(:local, "design")
+  before = tab.stored(:unsent, "design")
   tab.click("Row 2: 1fr")
   tab.click("Move down")
   expect open_panel(tab) == "Row 3" and announcements(tab) == "Moved to row 3 of 4."
-  expect tab.stored(:local, "design") == before and tab.is_disabled("Undo")
+  expect tab.stored(:unsent, "design") == before and tab.is_disabled("Undo")
 
   tab.click("Column 2: 1fr")
   enter(tab, "At least", "300")

@@ -140,7 +140,7 @@ test "Undo forgets a size that's being typed once another tab changes the design
 test "a refused size doesn't bring back one that another tab has replaced" {
   tab = open_tab("/")
   newer = json.encode(Example.dashboard.design())
-  tab.store(:local, "design", newer, is_heard: false)
+  tab.store(:unsent, "design", newer, is_heard: false)
   tab.click("Column 1: 220px")
   enter(tab, "Size", "5000")
   expect column_and_gap(tab) == ("200px", "16") and tab.is_disabled("Undo")
@@ -199,7 +199,7 @@ fn row_labels(tab: BrowserTab) -> List<Text> { tab.texts(css(".along-row .track"
 
 fn open_dashboard() -> BrowserTab {
   tab = open_tab("/")
-  tab.store(:local, "design", json.encode(Example.dashboard.design()))
+  tab.store(:unsent, "design", json.encode(Example.dashboard.design()))
   tab
 }
 

@@ -26,7 +26,8 @@ async function downloadAll() {
   return files;
 }
 
-// Opens the design, or with none the one that the browser has, and downloads its files.
+// Opens the design, or with none the one that the browser has, and downloads its files. It's put
+// where earlier versions kept theirs, so this is for a browser in which nothing has been edited.
 export async function filesFor(tab, painter, design) {
   await tab.visit(painter);
   if (design) {
