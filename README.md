@@ -135,6 +135,8 @@ miss a save in the last few milliseconds.
   spot is within 16 px for a mouse, and 32 px for a finger or a pen.
 - Each move is one Undo step, after that of any size that was being typed. Swapping two tracks that
   are just alike makes none, and leaves Redo as it was.
+- On a touch screen from 320 px up, the page and all that opens over it fit without panning sideways.
+  A grid with more columns than there's room for scrolls within its own box, as the code does.
 - A design has up to 12 regions and 6 layouts, and a grid has up to 12 rows and 12 columns.
 - An edit that's five seconds old outlasts a browser that's killed. It comes back a moment after the
   page opens.

@@ -70,7 +70,10 @@ html, body { background: var(--desk); }
   font-weight: 700;
 }
 
-.hint { margin: 0; color: var(--muted-foreground); font-size: 0.8rem; }
+.hint { margin: 0; color: var(--muted-foreground); font-size: 0.8rem; overflow-wrap: anywhere; }
+
+/* These may quote a file's name. */
+dialog h2, .toasts { overflow-wrap: anywhere; }
 
 /* A small field, with its label beside it. */
 .field { display: flex; align-items: center; gap: 0.4rem; font-size: 0.8rem; white-space: nowrap; }

@@ -17,7 +17,7 @@ ul { display: grid; grid-template-columns: minmax(0, 1fr); gap: 0.35rem; margin:
 
 .details { display: flex; flex: 1; flex-direction: column; align-items: start; gap: 0.4rem; min-width: 0; }
 .details p { margin: 0; overflow-wrap: anywhere; }
-.details button { max-width: 100%; height: auto; white-space: normal; }
+.details button { max-width: 100%; height: auto; white-space: normal; overflow-wrap: anywhere; }
 .fix { background: var(--card); box-shadow: 0 0 0 1px var(--border); }
 .fix:hover { box-shadow: 0 0 0 1px var(--foreground); }
 .repair { display: flex; flex-wrap: wrap; align-items: center; gap: 0.45rem; }

@@ -9,7 +9,7 @@ pub view TopBar() {
     <img src="/icon.svg" alt="" width="26" height="26"/>
     <h1>"Page Regions Painter"</h1>
     <p class="hint">"Paint a layout for each screen width, check it, and take the CSS."</p>
-    <div class="actions">
+    <div class="history">
       <button
         class="ghost icon"
         aria-label="Undo"
@@ -28,6 +28,8 @@ pub view TopBar() {
       >
         <Icon name={icons.redo_2}/>
       </button>
+    </div>
+    <div class="actions">
       <DesignMenu/>
       <button class="ghost" on.click={commands.show_help(true)}>"Help"</button>
     </div>

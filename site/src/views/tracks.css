@@ -42,7 +42,6 @@
 
 .track-editor { display: grid; gap: 0.7rem; }
 .track-editor > b { justify-self: start; border-radius: 2px; outline-offset: 3px; }
-.track-editor .hint { overflow-wrap: anywhere; }
 
 /* A row's three choices don't fit side by side. */
 .along-row .segmented { display: grid; }
