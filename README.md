@@ -7,13 +7,6 @@ It's written in Stet, whose pages are experimental. It has only been tried in Ch
     stet run --watch    # serves the page, and prints its address
     stet release        # proves, tests, and writes the site to site/dist
 
-## An open question
-
-**Should a move be allowed to bend a solid region?** The ticket for moving rows and columns doesn't
-say, and it's a rule here that changing a track never does. So such a move is disabled, and the panel
-names the regions that it would break up. The cost is that a track can't step into or through a region
-that spans several, as the sidebar's column would have to in the magazine's Desktop.
-
 ## Using it
 
 1. **Pick a layout on the ruler.** Drag the line between two layouts to move the breakpoint, or
@@ -25,9 +18,9 @@ that spans several, as the sidebar's column would have to in the magazine's Desk
 3. **Read the checks.** Most come with a fix, and stripes on the ruler mark the widths that are tight.
 4. **Drag the preview's edge,** and then copy or download the CSS and the HTML.
 
-Changes can be undone until you reload, or another tab changes the design. The browser keeps one
-design for all its tabs, so the page asks before an example or a file replaces yours. Help lists the
-keys, and the example "A tangle to mend" has every kind of finding.
+The last 1,000 changes can be undone, until you reload or another tab changes the design. The browser
+keeps one design for all its tabs, so the page asks before an example or a file replaces yours. Help
+lists the keys, and the example "A tangle to mend" has every kind of finding.
 
 ## The rules that it keeps
 
@@ -79,6 +72,18 @@ real_content.mjs fills the regions with content and measures the rows, and quote
 the checks' own words with Chromium's widths on 1,202 screens, for 12 random designs. They allow for
 Chromium's rounding, which is under a fifth of a pixel.
 
+**Keys, presses, crashes and phones** are only tested, with real input in Chromium, by the other
+scripts there. They check three rules that have to hold everywhere:
+
+- Undo takes back the latest edit and no other, wherever the focus is. drawn_sittings.mjs compares
+  random sittings with a plain list of their edits.
+- A field that isn't being typed in shows what the design has. It checks that after every step.
+- Pressing a button never paints a cell that's under it. second_presses.mjs compares a double press
+  with a single one, by mouse and by finger, on each kind of thing that can cover the canvas.
+
+killed_browser.mjs kills Chromium after some edits, and phone_screens.mjs measures all that's shown
+on touch screens of six widths. Touch is Chromium's emulation, and no real phone has been tried.
+
 **Checked as it runs.** A design that's read from a file or from the browser is refused if it breaks
 a rule of its types, such as having its breakpoints out of order. An edit checks that its track or
 layout exists, and is refused if another tab has saved a design that this one hasn't seen. That can
@@ -126,7 +131,8 @@ miss a save in the last few milliseconds.
   or left. That step includes a choice of fixed, shared or fitting that was made just before.
 - A row or a column that's moved changes places with its neighbor, and each takes its paint and its
   sizing along. Nothing wraps around. A move may mend or rearrange a misshapen region, but one that
-  would bend a solid region is disabled.
+  would bend a solid region is disabled. So a track can't step into or through a region that spans
+  several.
 - The panel follows a moved track, and a screen reader hears its new place. The focus stays on the
   button that was pressed. If that's now disabled it goes to the panel's title, so that one Enter too
   many does nothing. Undo and Redo don't move the panel.
@@ -138,12 +144,17 @@ miss a save in the last few milliseconds.
 - On a touch screen from 320 px up, the page and all that opens over it fit without panning sideways.
   A grid with more columns than there's room for scrolls within its own box, as the code does.
 - A design has up to 12 regions and 6 layouts, and a grid has up to 12 rows and 12 columns.
+- Undo goes back 1,000 steps, and older ones are forgotten without a word.
+- A single click on a cell paints even if it also closes a panel. A pinch on the canvas paints too.
+- High-contrast themes aren't supported, and the paint can't be seen in them.
+- Clearing the site's data clears the design at once, in an open tab too.
 - An edit that's five seconds old outlasts a browser that's killed. It comes back a moment after the
   page opens.
 - A design that an earlier version of the page kept is shown until the first edit, which is kept in a
   new place. From then on, a tab that's still running that version shares nothing until it's reloaded.
-- If the kept design can't be read, the page says so and shows an example. The next edit moves its
-  text to the key `design.unread`, which the page never shows. An earlier version's stays where it was.
+- If the kept design can't be read, the page says so and shows an example. It has no button to get
+  that design back. The next edit moves its text to a key that ends in `design.unread`, or leaves it
+  under `design` if an earlier version kept it.
 
 ## The code
 

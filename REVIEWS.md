@@ -1,5 +1,8 @@
 # Reviews
 
+The bugs and questions of both reviews below have since been fixed or settled. README.md says what
+holds today.
+
 ## 2027-01-08, at 7d0798a
 
 I drove the built page in Chromium, with real mouse and key events and with scrollbars showing.

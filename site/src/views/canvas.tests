@@ -57,6 +57,13 @@ test "Escape calls off a stroke, and so does an interrupted touch" {
   expect picture(tab) == first_picture
 }
 
+test "a click on a cell paints even if it closes a panel" {
+  tab = open_tab("/")
+  tab.click("Column 1: 220px")
+  tab.click(cell(4, 4))
+  expect picture(tab) == "hhhh/maas/maas/mffh" and not tab.is_visible("Duplicate")
+}
+
 test "a second finger doesn't join a stroke" {
   tab = open_tab("/")
   tab.finger_down(cell(2, 1), 12.0, 12.0)
