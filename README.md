@@ -121,9 +121,10 @@ miss a save in the last few milliseconds.
   painted, your `display` applies.
 - Only a misshapen region holds back the CSS. It holds back the preview too, which runs the same
   rules with container queries in place of media queries, and gives each region 48 px of content.
-- The keys for Undo and Redo do what those buttons do, wherever the focus is, even in a dialog. So
-  does Undo in the browser's own menus. But while typing is waiting to be entered in the field that has
-  the focus, Undo takes back just that, all at once. Redo then brings it back, until you leave the field.
+- The keys for Undo and Redo do what those buttons do, wherever the focus is, even in a dialog. So does
+  Undo in the browser's own menus, when it's offered. But while typing is waiting to be entered in the
+  field that has the focus, Undo takes back just that, all at once. Redo then brings it back, unless
+  you've left the field or undone more.
 - A field shows what the design has, unless you're typing in it. "New region" keeps its text until
   that's added.
 - Typing that leaves a number as it was, because it's refused or ends on the old value, leaves Undo

@@ -52,6 +52,15 @@ async function checkWhileTyping(she) {
   assert.deepEqual([picture, fields.Gap], [withFifthRow, "24"]);
 }
 
+async function checkMenu(she) {
+  await she.type("New region", "ad");
+  await she.click("Add a row");
+  await she.click("Gap");
+  await she.undoByMenu();
+  const { picture, fields } = await she.look();
+  assert.deepEqual([picture, fields["New region"]], [magazine, "ad"]);
+}
+
 async function checkGapFollows(she) {
   await she.enter("Gap", "40");
   await she.click("Undo");
@@ -79,6 +88,7 @@ const checks = [
   checkInNewPanel,
   checkInReopenedPanel,
   checkWhileTyping,
+  checkMenu,
   checkGapFollows,
   checkScreenWidthFollows,
 ];

@@ -21,57 +21,52 @@ var listener = shortcuts.Listener()
 
 pub fn show_help(is_open: Bool) { @is_help_open = is_open }
 
-// Undo or Redo, if this is the key for one of them.
-pub fn history_action(event: KeyEvent) -> Action? {
-  keys = try shortcuts.keys_of(event)
+// Undo or Redo, if this is the key for one of them, or the browser's menu asking for it.
+pub fn history_action(event: Event) -> Action? {
+  if event.as<InputEvent>() is some(input) {
+    return match input.input_type {
+      "historyUndo" => :undo
+      "historyRedo" => :redo
+      else => none
+    }
+  }
+
+  key = try event.as<KeyboardEvent>()
+  keys = try shortcuts.keys_of(KeyEvent {
+    key: key.key,
+    code: key.code,
+    ctrl: key.ctrl_key,
+    meta: key.meta_key,
+    shift: key.shift_key,
+    alt: key.alt_key,
+  })
+
   @all.first_where(command => command.keys == keys and command.id is :undo | :redo)?.id
 }
 
-// The listener would leave the keys for Undo and Redo to the browser, in a field.
-pub fn press(event: KeyEvent) {
-  if event.key == "Escape" { return painter.cancel() }
-  if history_action(event) is some(action) {
-    event.prevent_default()
-    return run(action)
-  }
-
-  run(@listener.press(event, @all) else return)
+// The browser's own undo has one list for all of a page's fields, and knows of no other edit. So it
+// must never run.
+fn undo_or_redo(event: Event) {
+  action = history_action(event) else return
+  event.prevent_default()
+  run(action)
 }
 
-// The browser's own undo has one list for all of a page's fields, and knows of no other edit. So it
-// mustn't run, in a dialog or from the browser's menus either.
 pub fn take_over_undo(app: HTMLElement) {
+  app.on_beforeinput(event => undo_or_redo(event))
+
   // A key never leaves a dialog, so this hears it on the way in.
   app.on_keydown(event => {
-    if event.target?.as<Element>()?.closest("dialog") is none { return }
-    action = history_action(KeyEvent {
-      key: event.key,
-      code: event.code,
-      ctrl: event.ctrl_key,
-      meta: event.meta_key,
-      shift: event.shift_key,
-      alt: event.alt_key,
-    }) else return
-
-    event.prevent_default()
-    run(action)
+    if event.target?.as<Element>()?.closest("dialog") is not none { undo_or_redo(event) }
   }, capture: true)
-
-  app.on_beforeinput(event => {
-    is_redo = event.input_type == "historyRedo"
-    if not is_redo and event.input_type != "historyUndo" { return }
-    event.prevent_default()
-    send_history_key(is_redo)
-  })
 }
 
-// Sending the key gives a field's typing its turn first.
-action send_history_key(is_redo: Bool) {
-  queue if running
+pub fn press(event: KeyEvent) {
+  if event.key == "Escape" { return painter.cancel() }
+  if @listener.press(event, @all) is some(action) { return run(action) }
 
-  focused = document.active_element else return
-  key = KeyboardEvent("keydown", key: "z", ctrl_key: true, shift_key: is_redo, bubbles: true)
-  _ = await focused.dispatch_event(key)
+  // In a field, the listener leaves the keys for Undo and Redo to the browser.
+  undo_or_redo(browser.event_of(event.handle) else return)
 }
 
 fn run(action: Action) {

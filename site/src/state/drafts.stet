@@ -1,4 +1,5 @@
 // What has been typed in one field, and is waiting to be entered.
+import browser
 import ./commands
 
 // To the keys for Undo and Redo, the typing is all one step. `on.take_back` gets the text that Undo
@@ -18,16 +19,26 @@ pub helper draft(on.take_back: Text, on.bring_back: Text) {
     @text.take()
   }
 
-  // With no typing for it to act on, the key goes on to the page, and acts on the design.
-  pub fn press(event: KeyEvent) {
-    is_undo = (commands.history_action(event) else return) is :undo
+  pub fn press(key: KeyEvent) {
+    if undo_or_redo(browser.event_of(key.handle) else return) { key.stop_propagation() }
+  }
+
+  // The browser's menu asks the field that was last typed in, even if she has left it.
+  pub fn hear_menu(field: HTMLElement) {
+    field.on_beforeinput(event => {
+      if field.matches(":focus") and undo_or_redo(event) { event.stop_propagation() }
+    })
+  }
+
+  // Returns false if there's no typing for it to act on, so that it's for the design.
+  fn undo_or_redo(event: Event) -> Bool {
+    is_undo = (commands.history_action(event) else return false) is :undo
     if @text is none and (is_undo or @taken_back is none) {
       @taken_back = none
-      return
+      return false
     }
 
     event.prevent_default()
-    event.stop_propagation()
     if is_undo and @text.take() is some(typed) {
       @taken_back = typed
       on.take_back(typed)
@@ -35,5 +46,7 @@ pub helper draft(on.take_back: Text, on.bring_back: Text) {
       @text = typed
       on.bring_back(typed)
     }
+
+    true
   }
 }

@@ -89,7 +89,10 @@ pub view NumberField(
         max={most}
         placeholder={if is_optional { "none" } else { none }}
         value={@draft.text else @shown}
-        on.mount={@input = element.as<HTMLInputElement>()}
+        on.mount={
+          @input = element.as<HTMLInputElement>()
+          @draft.hear_menu(element)
+        }
         on.input={note(value)}
         on.keydown={@draft.press(event)}
         on.keydown.enter={finish()}

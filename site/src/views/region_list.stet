@@ -1,4 +1,5 @@
 // The regions, which are both the palette to paint from and the reading order.
+import browser
 import icons { Icon }
 import extra/sortable { Sortable }
 import ../rules/names { read_name }
@@ -83,6 +84,7 @@ view NewRegion() {
           @draft.note(value)
           @complaint = ""
         }
+        on.mount={@draft.hear_menu(element)}
         on.keydown={@draft.press(event)}
         // Other edits may be made before she's back, and Undo is then for those.
         on.blur={if @typed.is_empty() { _ = @draft.end() }}

@@ -1,4 +1,5 @@
 // A field that shows `text`, except while what's typed in it is waiting to be entered.
+import browser
 import ../state/drafts
 
 pub view TextField(text: Str, on.set: Text, ...input) {
@@ -12,6 +13,7 @@ pub view TextField(text: Str, on.set: Text, ...input) {
     autocomplete="off"
     value={@draft.text else text}
     on.input={@draft.note(value)}
+    on.mount={@draft.hear_menu(element)}
     on.keydown={@draft.press(event)}
     on.keydown.enter={enter()}
     on.blur={enter()}
