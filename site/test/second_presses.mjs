@@ -6,14 +6,15 @@ import { withTab } from "./support/chromium.mjs";
 import { freshVisit } from "./support/person.mjs";
 
 // What's pressed first, and a selector for the buttons that are then tried.
-const scenes = [
+const scenesOn = ({ isTouch }) => [
   [["Column 2: 1fr"], ".track-editor button"],
   [["Row 2: 1fr"], ".track-editor button"],
   [["Examples"], "[role=menuitem]"],
   [["Add a column", "Examples", "Dashboard"], "dialog button"],
   [["Help"], "dialog button"],
   [["Examples", "Dashboard"], "[data-kind] button"],
-  [Array(6).fill("Add a row"), ".add-row"],
+  // With this many rows, one more makes the canvas grow under the pointer, and nothing has scrolled.
+  [Array(isTouch ? 4 : 6).fill("Add a row"), ".add-row"],
   [[], ".finding .place"],
 ];
 
@@ -41,7 +42,7 @@ async function compare(tab, painter, screen, prepare) {
 }
 
 async function tryAll(tab, painter, screen) {
-  for (const [openers, selector] of scenes) {
+  for (const [openers, selector] of scenesOn(screen)) {
     let tried = 0;
     async function prepare(she) {
       for (const opener of openers) await she.click(opener);
