@@ -1,5 +1,7 @@
 // What the page tests do and read again and again. Rows and columns count from 1, as on the page.
-import test_tabs { BrowserTab, css, open_tab }
+import json
+import test_tabs { BrowserTab, css, open_blank_tab, open_tab }
+import ./rules/design { Design }
 
 // The magazine's desktop layout, which is what a first visit shows.
 pub const first_picture = "hhhh/maas/maas/mfff"
@@ -13,10 +15,20 @@ pub fn enter(tab: BrowserTab, field: Str, text: Str) {
 
 pub fn pick_layout(tab: BrowserTab, name: Str) { tab.click(css(".band", showing: name)) }
 
-pub fn open_example(title: Str) -> BrowserTab {
-  tab = open_tab("/")
+pub fn choose_example(tab: BrowserTab, title: Str) {
   tab.click("Examples")
   tab.click(title)
+}
+
+pub fn open_example(title: Str) -> BrowserTab {
+  tab = open_tab("/")
+  choose_example(tab, title)
+  tab
+}
+
+pub fn open_design(opened: Design) -> BrowserTab {
+  tab = open_tab("/")
+  keep_text(tab, json.encode(opened))
   tab
 }
 
@@ -56,6 +68,10 @@ pub fn picture(tab: BrowserTab) -> Text {
   letters
 }
 
+pub fn row_labels(tab: BrowserTab) -> List<Text> { tab.texts(css(".along-row .track")) }
+pub fn column_labels(tab: BrowserTab) -> List<Text> { tab.texts(css(".along-column .track")) }
+pub fn checks(tab: BrowserTab) -> List<Text> { tab.texts(css(".finding p")) }
+
 // Opens a track's panel, enters one of its sizes, and closes it.
 pub fn resize_track(tab: BrowserTab, track: Str, field: Str, size: Str) {
   tab.click(track)
@@ -66,4 +82,27 @@ pub fn resize_track(tab: BrowserTab, track: Str, field: Str, size: Str) {
 pub fn downloaded(tab: BrowserTab) -> Text {
   tab.click("Download")
   tab.downloads().last()?.text() else panic("nothing was downloaded")
+}
+
+// No other test knows where the browser keeps the design.
+const design_key = "design"
+
+pub fn kept_text(tab: BrowserTab) -> Text? { tab.stored(:unsent, design_key) }
+
+// The page takes this for another tab's save, unless `is_heard` is false.
+pub fn keep_text(tab: BrowserTab, text: Str?, is_heard: Bool = true) {
+  tab.store(:unsent, design_key, text, is_heard: is_heard)
+}
+
+// Where an edit puts the text of a design that couldn't be read.
+pub fn unread_text(tab: BrowserTab) -> Text? { tab.stored(:unsent, "{design_key}.unread") }
+
+// The design that an earlier version of the page kept.
+pub fn earlier_text(tab: BrowserTab) -> Text? { tab.stored(:local, design_key) }
+
+pub fn open_with_earlier(text: Str) -> BrowserTab {
+  tab = open_blank_tab()
+  tab.store(:local, design_key, text)
+  tab.visit("/")
+  tab
 }

@@ -1,7 +1,10 @@
 import json
-import test_tabs { BrowserTab, css, open_blank_tab, open_tab }
+import test_tabs { BrowserTab, css, open_tab }
 import ../rules/examples { Example }
-import ../steps { enter, first_picture, open_with_steps_both_ways, picture }
+import ../steps {
+  choose_example, earlier_text, enter, first_picture, keep_text, kept_text, open_with_earlier,
+  open_with_steps_both_ways, picture,
+}
 
 with test_tabs
 
@@ -40,8 +43,8 @@ fn hold_and_move(tab: BrowserTab, pointer: Pointer, part: Draggable) {
 // Gives the design and the width in view, and then starts the page afresh.
 fn take_outcome(tab: BrowserTab) -> (Text?, Text) {
   tab.focus("Help")
-  outcome = (tab.stored(:unsent, "design"), tab.value("Screen width"))
-  tab.store(:unsent, "design", none)
+  outcome = (kept_text(tab), tab.value("Screen width"))
+  keep_text(tab, none)
   tab.type("Slide through the widths", "1280")
   outcome
 }
@@ -107,9 +110,9 @@ test "no edit is saved over a design that this tab hasn't seen, and the tab then
   kind = each(Edit.all)
   tab = open_with_steps_both_ways()
   newer = json.encode(Example.dashboard.design())
-  tab.store(:unsent, "design", newer, is_heard: false)
+  keep_text(tab, newer, is_heard: false)
   make_edit(tab, kind)
-  expect tab.stored(:unsent, "design") == newer
+  expect kept_text(tab) == newer
   expect picture(tab) == "mttt/mttt/mcca/mooa"
   expect tab.is_disabled("Undo") and tab.is_disabled("Redo")
   expect tab.is_visible("Another tab has changed this design, so your last change wasn’t made.")
@@ -126,7 +129,7 @@ test "every edit is still made while the browser can't save it" {
     make_edit(tab, kind)
     tab.click("Save")
     files.push(tab.downloads()[0].text())
-    tab.store(:unsent, "design", none)
+    keep_text(tab, none)
     tab.close()
   }
 
@@ -135,13 +138,6 @@ test "every edit is still made while the browser can't save it" {
 
 const dashboard_picture = "mttt/mttt/mcca/mooa"
 const unreadable = "The design that this browser kept couldn’t be read, so here’s an example."
-
-fn open_with_earlier(kept: Str) -> BrowserTab {
-  tab = open_blank_tab()
-  tab.store(:local, "design", kept)
-  tab.visit("/")
-  tab
-}
 
 test "a design that an earlier version kept opens in every tab, and they share its edits" {
   first = open_with_earlier(json.encode(Example.dashboard.design()))
@@ -157,19 +153,17 @@ test "a design that an earlier version kept opens in every tab, and they share i
 
 test "an earlier version's design doesn't come back once it has been replaced" {
   tab = open_with_earlier(json.encode(Example.dashboard.design()))
-  tab.click("Examples")
-  tab.click("Magazine article")
+  choose_example(tab, "Magazine article")
   tab.reload()
   expect picture(tab) == first_picture
 }
 
 test "an earlier version's design doesn't pass for one that can't be read, but can be opened" {
   tab = open_with_earlier(json.encode(Example.dashboard.design()))
-  tab.store(:unsent, "design", "[]")
+  keep_text(tab, "[]")
   tab.reload()
   expect picture(tab) == first_picture and tab.is_visible(unreadable)
-  tab.click("Examples")
-  tab.click("Dashboard")
+  choose_example(tab, "Dashboard")
   tab.reload()
   expect picture(tab) == dashboard_picture and not tab.is_visible(unreadable)
 }
@@ -178,5 +172,5 @@ test "an earlier version's design that can't be read is reported until the first
   tab = open_with_earlier("[]")
   expect picture(tab) == first_picture and tab.is_visible(unreadable)
   enter(tab, "Gap", "40")
-  expect not tab.is_visible(unreadable) and tab.stored(:local, "design") == "[]"
+  expect not tab.is_visible(unreadable) and earlier_text(tab) == "[]"
 }

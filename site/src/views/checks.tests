@@ -1,10 +1,11 @@
-import json
 import test_tabs { BrowserTab, css, open_tab }
 import ../rules/examples { Example }
 import ../rules/layouts { Layout, Layouts }
 import ../rules/pictures { grid_of }
 import ../rules/track { Track }
-import ../steps { cell, enter, open_example, pick_layout, picture, resize_track, stroke }
+import ../steps {
+  cell, checks, enter, open_design, open_example, pick_layout, picture, resize_track, stroke,
+}
 
 with test_tabs
 
@@ -14,7 +15,7 @@ const all_clear = "Every region is solid, wide enough and in reading order."
 
 test "the first design's findings are listed, and counted on the ruler" {
   tab = open_tab("/")
-  expect tab.texts(css(".finding p")) == [
+  expect checks(tab) == [
     "article is seen before menu, but read after it. Tab and screen readers will jump back.",
     "sidebar is too narrow at 600–723 px. It needs 220 px, and gets as little as 178 px.",
     "sidebar is left out of Phone. The CSS hides it there.",
@@ -55,8 +56,7 @@ test "a long list is shown in full" {
   var design = Example.blank.design()
   for number in 6..=12 { _ = design.regions.add("part-{number}") }
   for width in [1400, 1600, 1800] { design.layouts.split(width, "From {width}") }
-  tab = open_tab("/")
-  tab.store(:unsent, "design", json.encode(design))
+  tab = open_design(design)
   expect headlines(tab).size == 72
   expect headlines(tab)[71] == "part-12 is left out of From 1800."
 }
@@ -118,9 +118,7 @@ test "a repair is outlined, and then does what it said" {
 fn open_magazine_painted(desktop: Str) -> BrowserTab {
   var design = Example.magazine.design()
   design.change_layout(2, it => it.grid = grid_of(desktop))
-  tab = open_tab("/")
-  tab.store(:unsent, "design", json.encode(design))
-  tab
+  open_design(design)
 }
 
 test "a repair says whose cell it takes, and then takes it" {
@@ -210,9 +208,7 @@ test "every finding can be cleared" {
   expect tab.count(css(".tight")) == 0
 }
 
-fn about_width(tab: BrowserTab) -> List<Text> {
-  tab.texts(css(".finding p")).filter(text => text.contains(" px"))
-}
+fn about_width(tab: BrowserTab) -> List<Text> { checks(tab).filter(text => text.contains(" px")) }
 
 // The captions' widths in reading order, on one screen.
 fn widths_at(tab: BrowserTab, screen: Int) -> Text {
@@ -247,8 +243,7 @@ test "least widths count toward a grid that doesn't fit" {
   design.layouts = Layouts(Layout { name: "Only", grid, gap: 0, margin: 0 })
   design.regions.set_least_width(3, 200)
   design.regions.set_least_width(2, 400)
-  tab = open_tab("/")
-  tab.store(:unsent, "design", json.encode(design))
+  tab = open_design(design)
   expect about_width(tab) == [
     "The grid doesn’t fit the screen at 320–509 px. Its fixed columns, least widths and spacing take 510 px.",
     "article is too narrow at 320–909 px. It needs 400 px, and gets as little as 0 px.",

@@ -1,7 +1,10 @@
 import json
 import test_tabs { BrowserTab, css, open_tab }
 import ../rules/examples { Example }
-import ../steps { cell, enter, first_picture, picture, resize_track }
+import ../steps {
+  cell, checks, choose_example, column_labels, enter, first_picture, kept_text, open_example,
+  open_with_earlier, picture, resize_track, row_labels,
+}
 
 with test_tabs
 
@@ -13,8 +16,7 @@ fn open_file(tab: BrowserTab, contents: [u8]) {
 test "an example replaces the design, and Undo brings that back" {
   tab = open_tab("/")
   tab.click(cell(2, 1))
-  tab.click("Examples")
-  tab.click("Blank grids")
+  choose_example(tab, "Blank grids")
   tab.click("Replace it")
   expect picture(tab) == "....../....../....../....../......"
   expect tab.count(css(".finding.is-note")) == 15
@@ -25,8 +27,7 @@ test "an example replaces the design, and Undo brings that back" {
 test "a look at an example in a second tab doesn't destroy the design" {
   (first, second) = (open_tab("/"), open_tab("/"))
   first.click(cell(2, 1))
-  second.click("Examples")
-  second.click("Dashboard")
+  choose_example(second, "Dashboard")
   second.close()
   expect picture(first) == "hhhh/haas/maas/mfff"
 }
@@ -36,26 +37,19 @@ test "someone's own work is replaced only once they agree, by an example or by a
   (example, is_from_file) = (each(Example.all), each(false, true))
   tab = open_tab("/")
   enter(tab, "Gap", "40")
-  mine = tab.stored(:unsent, "design")
+  mine = kept_text(tab)
   offered = json.encode(example.design())
   for (answer, kept) in [("Cancel", copy mine), ("Replace it", some(copy offered))] {
-    if is_from_file {
-      open_file(tab, offered)
-    } else {
-      tab.click("Examples")
-      tab.click(example.title)
-    }
+    if is_from_file { open_file(tab, offered) } else { choose_example(tab, example.title) }
 
-    expect tab.stored(:unsent, "design") == mine
+    expect kept_text(tab) == mine
     tab.press_in(answer, "enter")
-    expect tab.stored(:unsent, "design") == kept
+    expect kept_text(tab) == kept
   }
 }
 
 test "the tangle is mended by its three repairs" {
-  tab = open_tab("/")
-  tab.click("Examples")
-  tab.click("A tangle to mend")
+  tab = open_example("A tangle to mend")
   for name in ["footer", "menu", "article"] {
     expect tab.is_disabled("Download")
     tab.press_in("Repair {name}", "enter")
@@ -83,7 +77,7 @@ test "a saved file has the whole design, with its narrowest screen" {
   other = open_tab("/", browser: "other")
   open_file(other, tab.downloads()[0].body)
   expect other.value("Narrowest screen") == "280"
-  expect other.stored(:unsent, "design") == tab.stored(:unsent, "design")
+  expect kept_text(other) == kept_text(tab)
 }
 
 test "a file that isn't a design changes nothing" {
@@ -98,16 +92,11 @@ const earlier_file: Str = embed "../../test/earlier/magazine.json"
 const earlier_css: Str = embed "../../test/earlier/magazine.css"
 
 test "a magazine that was saved or kept earlier has the rows, checks and CSS that it had" {
-  tab = open_tab("/")
-  if each("saved", "kept") == "saved" {
-    open_file(tab, earlier_file)
-  } else {
-    tab.store(:local, "design", earlier_file)
-    tab.reload()
-  }
-
-  expect tab.texts(css(".along-row .track")) == ["96px", "1fr", "1fr", "88px"]
-  expect tab.texts(css(".finding p")) == [
+  was_kept = each(false, true)
+  tab = if was_kept { open_with_earlier(earlier_file) } else { open_tab("/") }
+  if not was_kept { open_file(tab, earlier_file) }
+  expect row_labels(tab) == ["96px", "1fr", "1fr", "88px"]
+  expect checks(tab) == [
     "article is seen before menu, but read after it. Tab and screen readers will jump back.",
     "sidebar is too narrow at 600–723 px. It needs 220 px, and gets as little as 178 px.",
     "sidebar is left out of Phone. The CSS hides it there.",
@@ -122,9 +111,8 @@ fn sizes_in_both(tab: BrowserTab) -> List<Text> {
   var sizes = List<Text>()
   for screen in ["1599", "1600"] {
     enter(tab, "Screen width", screen)
-    sizes.push(
-      "{tab.value("Layout name")} {tab.value("Max. page width")}: {tab.texts(css(".track")).join(", ")}"
-    )
+    labels = column_labels(tab) + row_labels(tab)
+    sizes.push("{tab.value("Layout name")} {tab.value("Max. page width")}: {labels.join(", ")}")
   }
 
   sizes

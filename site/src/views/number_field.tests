@@ -1,7 +1,10 @@
 import json
 import test_tabs { BrowserTab, css, open_tab, role }
 import ../rules/examples { Example }
-import ../steps { enter, first_picture, open_with_steps_both_ways, picture }
+import ../steps {
+  column_labels, enter, first_picture, keep_text, kept_text, open_design, open_with_steps_both_ways,
+  picture,
+}
 
 with test_tabs
 
@@ -23,16 +26,15 @@ const fields: List<(Text, Text)> = [
 test "no part of a refused number takes effect, in any field, however it's left" {
   set_time_limit(3m)
   (opener, field) = each(fields)
-  tab = open_tab("/")
+  tab = open_design(Example.magazine.design())
   before = json.encode(Example.magazine.design())
-  tab.store(:unsent, "design", before)
   for typed in ["99999", "2.5", "3e"] {
     for is_entered in [true, false] {
       if not opener.is_empty() { tab.press_in(opener, "enter") }
       tab.type(field, typed)
       if is_entered { tab.press("enter") }
       tab.click(css("h1"))
-      expect tab.stored(:unsent, "design") == before and tab.value("Screen width") == "1280"
+      expect kept_text(tab) == before and tab.value("Screen width") == "1280"
     }
   }
 }
@@ -54,7 +56,7 @@ fn designs_by(tab: BrowserTab, button: Str) -> List<Text?> {
   var designs = List<Text?>()
   while tab.is_enabled(button) {
     tab.press_in(button, "enter")
-    designs.push(tab.stored(:unsent, "design"))
+    designs.push(kept_text(tab))
   }
 
   designs
@@ -83,16 +85,15 @@ test "Undo goes back through just the sizes that a track was left at, however ea
   set_time_limit(3m)
   way = each(WayOut.all)
   tab = open_tab("/")
-  column = css(".along-column .slot:first-child .track")
   for typed in ["300", "220", "5000", "400", "400", "2.5", "50"] {
-    if not tab.is_visible(role(:field, "Size")) { tab.press_in(column, "enter") }
+    if not tab.is_visible(role(:field, "Size")) { tab.press_in(css("#track-column-0"), "enter") }
     tab.type("Size", typed)
     leave(tab, way)
   }
 
   for size in ["400px", "220px", "300px", "220px"] {
     tab.press_in("Undo", "enter")
-    expect tab.texts(column) == [size]
+    expect column_labels(tab)[0] == size
   }
 
   expect tab.is_disabled("Undo")
@@ -109,10 +110,10 @@ test "a refused number leaves what another tab saved during the typing, in any f
   design.change_layout(2, it => it.grid.resize_track(:row, 0, :fit(30)))
   design.change_layout(2, it => it.grid.resize_track(:row, 1, :share(4)))
   newer = json.encode(design)
-  tab.store(:unsent, "design", newer, is_heard: each(true, false))
+  keep_text(tab, newer, is_heard: each(true, false))
   for _ in 0..5 { tab.press("2") }
   tab.press("enter")
-  expect tab.stored(:unsent, "design") == newer and tab.is_disabled("Undo")
+  expect kept_text(tab) == newer and tab.is_disabled("Undo")
 }
 
 const refusal = "“Max. page width” takes a whole number from 1 to 4000."
@@ -124,10 +125,10 @@ test "a bad maximum is refused, and leaves the maximum, Undo and Redo alone" {
   enter(tab, "Max. page width", maximum)
   enter(tab, "Gap", "40")
   tab.click("Undo")
-  before = tab.stored(:unsent, "design")
+  before = kept_text(tab)
   tab.type("Max. page width", typed)
   leave(tab, each(WayOut.enter, WayOut.tab_key))
-  expect tab.is_visible(refusal) and tab.stored(:unsent, "design") == before
+  expect tab.is_visible(refusal) and kept_text(tab) == before
   expect tab.value("Max. page width") == maximum and tab.count(css("#easel input:invalid")) == 0
   expect tab.is_enabled("Redo") and tab.is_enabled("Undo") == (maximum != "")
 }
@@ -135,7 +136,7 @@ test "a bad maximum is refused, and leaves the maximum, Undo and Redo alone" {
 test "emptying the field removes the maximum, and one Undo brings it back" {
   tab = open_tab("/")
   for typed in ["620", ""] { enter(tab, "Max. page width", typed) }
-  expect tab.stored(:unsent, "design") == json.encode(Example.magazine.design())
+  expect kept_text(tab) == json.encode(Example.magazine.design())
   expect not tab.is_visible(refusal)
   tab.click("Undo")
   expect tab.value("Max. page width") == "620"
@@ -151,17 +152,17 @@ test "in any field, Undo's keys act on the typing if there is any, and otherwise
   (opener, field) = each(fields + text_fields)
   typed = if text_fields.has((opener, field)) { "top" } else { "12" }
   tab = open_with_steps_both_ways()
-  painted = tab.stored(:unsent, "design")
+  painted = kept_text(tab)
   if not opener.is_empty() { tab.press_in(opener, "enter") }
   as_it_was = tab.value(field)
 
   tab.type(field, typed)
-  with_typing = tab.stored(:unsent, "design")
+  with_typing = kept_text(tab)
   for _ in 0..2 {
     tab.press("ctrl+shift+z")
-    expect tab.value(field) == typed and tab.stored(:unsent, "design") == with_typing
+    expect tab.value(field) == typed and kept_text(tab) == with_typing
     tab.press("ctrl+z")
-    expect tab.value(field) == as_it_was and tab.stored(:unsent, "design") == painted
+    expect tab.value(field) == as_it_was and kept_text(tab) == painted
   }
 
   tab.press("ctrl+z")
@@ -175,9 +176,9 @@ test "taking back the typing leaves what another tab saved during it" {
   tab.click("Column 1: 220px")
   tab.type("Size", "300")
   newer = json.encode(Example.dashboard.design())
-  tab.store(:unsent, "design", newer)
+  keep_text(tab, newer)
   tab.press("ctrl+z")
-  expect tab.value("Size") == "200" and tab.stored(:unsent, "design") == newer
+  expect tab.value("Size") == "200" and kept_text(tab) == newer
 }
 
 test "Undo's keys go on working when they remove the field that was typed in" {

@@ -3,7 +3,7 @@ import random
 import test_tabs { BrowserTab, css, open_tab }
 import ../rules/examples { Example }
 import ../rules/track { Track }
-import ../steps { cell, enter }
+import ../steps { cell, enter, keep_text, open_design }
 
 with test_tabs
 
@@ -29,8 +29,7 @@ test "a region is flagged up to the last width that the checks name" {
 
 test "the browser gives each region the width that was worked out for it" {
   set_time_limit(120s)
-  tab = open_tab("/")
-  tab.store(:unsent, "design", json.encode(each(Example.magazine, Example.dashboard).design()))
+  tab = open_design(each(Example.magazine, Example.dashboard).design())
   for screen in [320, 599, 600, 1023, 1024, 1777] {
     enter(tab, "Screen width", "{screen}")
     scale = F64(screen) / tab.bounding_box(css(".screen")).width
@@ -65,7 +64,7 @@ test "every painted region has its fixed height, or else room for some content" 
       design.change_layout(0, it => it.grid.resize_track(:row, index, row))
     }
 
-    tab.store(:unsent, "design", json.encode(design))
+    keep_text(tab, json.encode(design))
     boxes = tab.bounding_boxes(css(".mock")).sorted_by(box => box.y)
     expect boxes.size == 4
     for index, row in rows {
@@ -81,8 +80,7 @@ test "a fitting row has its least height or its 48 px of content, and none of th
     design.change_layout(0, it => it.grid.resize_track(:row, index, :fit(least)))
   }
 
-  tab = open_tab("/")
-  tab.store(:unsent, "design", json.encode(design))
+  tab = open_design(design)
   enter(tab, "Screen width", "390")
   scale = 390.0 / tab.bounding_box(css(".screen")).width
   boxes = tab.bounding_boxes(css(".mock")).sorted_by(box => box.y)

@@ -1,7 +1,9 @@
 import json
 import test_tabs { open_tab, role }
 import ../rules/examples { Example }
-import ../steps { begin_stroke, cell, first_picture, pick_layout, picture, stroke }
+import ../steps {
+  begin_stroke, cell, first_picture, keep_text, kept_text, pick_layout, picture, stroke,
+}
 
 with test_tabs
 
@@ -69,10 +71,10 @@ test "a tab that slept through another's work doesn't erase it" {
   tab = open_tab("/")
   newer = json.encode(Example.dashboard.design())
   tab.hide()
-  tab.store(:unsent, "design", newer, is_heard: false)
+  keep_text(tab, newer, is_heard: false)
   tab.show()
   tab.click(cell(2, 2))
-  expect tab.stored(:unsent, "design") == newer
+  expect kept_text(tab) == newer
 }
 
 test "shortcuts work, except while typing" {

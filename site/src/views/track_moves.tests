@@ -1,8 +1,8 @@
 // Moving a row or a column from its panel.
 import test_tabs { BrowserTab, css, open_blank_tab, open_tab, role, wait }
 import ../steps {
-  cell, downloaded, enter, first_picture, open_example, open_with_steps_both_ways, pick_layout,
-  picture, resize_track,
+  cell, choose_example, column_labels, downloaded, enter, first_picture, kept_text, open_example,
+  open_with_steps_both_ways, pick_layout, picture, resize_track, row_labels,
 }
 
 with test_tabs
@@ -10,8 +10,6 @@ with test_tabs
 const phone_picture = "hh/aa/mm/ff"
 const menu_row = "Row 3: fit the content, at least 64px"
 
-fn rows(tab: BrowserTab) -> List<Text> { tab.texts(css(".along-row .track")) }
-fn columns(tab: BrowserTab) -> List<Text> { tab.texts(css(".along-column .track")) }
 fn open_panel(tab: BrowserTab) -> Text { tab.name_of(role(:dialog)) }
 fn announcements(tab: BrowserTab) -> Text { tab.texts(css(".board [role=status]")).join("") }
 
@@ -31,7 +29,8 @@ test "the menu's row moves above the article in one step, and is kept there" {
   before = downloaded(tab)
   tab.click(menu_row)
   tab.click("Move up")
-  expect picture(tab) == "hh/mm/aa/ff" and rows(tab) == ["fit ≥72", "fit ≥64", "1fr", "fit ≥72"]
+  expect picture(tab) == "hh/mm/aa/ff"
+    and row_labels(tab) == ["fit ≥72", "fit ≥64", "1fr", "fit ≥72"]
   expect open_panel(tab) == "Row 2" and tab.is_focused("Move up")
   expect not tab.is_visible(warning)
 
@@ -40,7 +39,8 @@ test "the menu's row moves above the article in one step, and is kept there" {
   expect after.cut_text("/* Tablet */").1 is some(rest) and before.ends_with(rest)
 
   tab.click("Undo")
-  expect picture(tab) == phone_picture and rows(tab) == ["fit ≥72", "1fr", "fit ≥64", "fit ≥72"]
+  expect picture(tab) == phone_picture
+    and row_labels(tab) == ["fit ≥72", "1fr", "fit ≥64", "fit ≥72"]
   expect tab.is_visible(warning) and tab.is_disabled("Undo")
   tab.click("Redo")
   tab.reload()
@@ -57,7 +57,7 @@ test "the checks, the preview and the CSS follow a column there and back" {
   expect not tab.is_visible(warning)
   tab.click("Column 2: 220px")
   tab.click("Move left")
-  expect columns(tab) == ["220px", "1fr"] and picture(tab) == "mm/tt/tt/ac/ao"
+  expect column_labels(tab) == ["220px", "1fr"] and picture(tab) == "mm/tt/tt/ac/ao"
   expect tab.texts(css(".page-activity .caption")) == ["activity 220 px"]
   expect tab.texts(css(".page-chart .caption")) == ["chart 532 px"]
   expect tab.is_visible(warning)
@@ -94,11 +94,12 @@ test "a size that's being typed is a step of its own, and goes with its track" {
   tab.click(menu_row)
   tab.type("At least", "100")
   if each(true, false) { tab.click("Move up") } else { tab.tap("Move up") }
-  expect picture(tab) == "hh/mm/aa/ff" and rows(tab) == ["fit ≥72", "fit ≥100", "1fr", "fit ≥72"]
+  expect picture(tab) == "hh/mm/aa/ff"
+    and row_labels(tab) == ["fit ≥72", "fit ≥100", "1fr", "fit ≥72"]
   expect tab.value("At least") == "100"
   for least in [100, 64] {
     tab.click("Undo")
-    expect picture(tab) == phone_picture and rows(tab)[1..3] == ["1fr", "fit ≥{least}"]
+    expect picture(tab) == phone_picture and row_labels(tab)[1..3] == ["1fr", "fit ≥{least}"]
   }
 
   expect tab.is_disabled("Undo")
@@ -109,23 +110,25 @@ test "a size that's refused goes to neither track" {
   tab.click(menu_row)
   tab.type("At least", "5000")
   tab.click("Move down")
-  expect picture(tab) == "hh/aa/ff/mm" and rows(tab) == ["fit ≥72", "1fr", "fit ≥72", "fit ≥64"]
+  expect picture(tab) == "hh/aa/ff/mm"
+    and row_labels(tab) == ["fit ≥72", "1fr", "fit ≥72", "fit ≥64"]
   tab.click("Undo")
   expect picture(tab) == phone_picture and tab.is_disabled("Undo")
 }
 
 test "tracks that are just alike swap without a step, but a least width tells them apart" {
   tab = open_tab("/")
-  before = tab.stored(:unsent, "design")
+  before = kept_text(tab)
   tab.click("Row 2: 1fr")
   tab.click("Move down")
   expect open_panel(tab) == "Row 3" and announcements(tab) == "Moved to row 3 of 4."
-  expect tab.stored(:unsent, "design") == before and tab.is_disabled("Undo")
+  expect kept_text(tab) == before and tab.is_disabled("Undo")
 
   tab.click("Column 2: 1fr")
   enter(tab, "At least", "300")
   tab.click("Move right")
-  expect columns(tab) == ["220px", "1fr", "1fr ≥300", "280px"] and picture(tab) == first_picture
+  expect column_labels(tab) == ["220px", "1fr", "1fr ≥300", "280px"]
+    and picture(tab) == first_picture
 }
 
 test "swapping tracks that are just alike leaves Redo" {
@@ -143,7 +146,7 @@ test "a move can mend a misshapen region" {
   expect not findings(tab, "Tablet").any(it => it.contains(warning))
   tab.click("Column 2: 2fr")
   tab.click("Move right")
-  expect columns(tab) == ["1fr", "1fr", "2fr"] and picture(tab) == "hhh/msa/ff."
+  expect column_labels(tab) == ["1fr", "1fr", "2fr"] and picture(tab) == "hhh/msa/ff."
   expect not findings(tab, "Tablet").any(it => it.contains(error))
   expect findings(tab, "Tablet").any(it => it.contains(warning))
 }
@@ -170,8 +173,7 @@ test "an only column can't move, and each panel's buttons are in reach on a phon
   if each(true, false) { tab.add_touch_screen() }
   tab.visit("/")
   tab.resize(390, 700)
-  tab.click("Examples")
-  tab.click("Dashboard")
+  choose_example(tab, "Dashboard")
   pick_layout(tab, "Phone")
   for (track, count) in [("Column 1: 1fr", 6), ("Row 1: 56px", 7), ("Row 4: 1fr", 7)] {
     tab.tap(track)

@@ -1,7 +1,10 @@
 import json
 import test_tabs { BrowserTab, css, open_tab, role }
 import ../rules/examples { Example }
-import ../steps { enter, first_picture, open_with_steps_both_ways, pick_layout, picture }
+import ../steps {
+  column_labels, enter, first_picture, keep_text, open_design, open_with_steps_both_ways,
+  pick_layout, picture, row_labels,
+}
 
 with test_tabs
 
@@ -16,12 +19,12 @@ test "a track can be fixed, or share the leftover space" {
   tab.click("Row 2: 1fr")
   tab.click("Fixed size")
   enter(tab, "Size", "150")
-  expect tab.texts(css(".along-column .track")) == ["3fr", "1fr", "1fr", "280px"]
-  expect tab.texts(css(".along-row .track")) == ["fit ≥96", "150px", "1fr", "fit ≥88"]
+  expect column_labels(tab) == ["3fr", "1fr", "1fr", "280px"]
+  expect row_labels(tab) == ["fit ≥96", "150px", "1fr", "fit ≥88"]
 
   tab.click("Undo")
-  expect tab.texts(css(".track"))
-    == ["3fr", "1fr", "1fr", "280px", "fit ≥96", "1fr", "1fr", "fit ≥88"]
+  expect column_labels(tab) == ["3fr", "1fr", "1fr", "280px"]
+  expect row_labels(tab) == ["fit ≥96", "1fr", "1fr", "fit ≥88"]
 }
 
 test "a size is kept if its panel is closed by a click elsewhere" {
@@ -29,12 +32,12 @@ test "a size is kept if its panel is closed by a click elsewhere" {
   tab.click("Column 1: 220px")
   tab.type("Size", "300")
   tab.click(css("h1"))
-  expect tab.texts(css(".along-column .track"))[0] == "300px"
+  expect column_labels(tab)[0] == "300px"
 
   tab.tap("Column 1: 300px")
   tab.type("Size", "150")
   tab.tap(css("h1"))
-  expect tab.texts(css(".along-column .track"))[0] == "150px"
+  expect column_labels(tab)[0] == "150px"
 }
 
 test "a size that's refused leaves the track as it was" {
@@ -42,12 +45,10 @@ test "a size that's refused leaves the track as it was" {
   tab.click("Column 1: 220px")
   enter(tab, "Size", "5000")
   expect tab.is_visible("“Size” takes a whole number from 1 to 4000.")
-  expect tab.texts(css(".along-column .track"))[0] == "220px"
+  expect column_labels(tab)[0] == "220px"
 }
 
-fn column_and_gap(tab: BrowserTab) -> (Text, Text) {
-  (tab.texts(css(".along-column .track"))[0], tab.value("Gap"))
-}
+fn column_and_gap(tab: BrowserTab) -> (Text, Text) { (column_labels(tab)[0], tab.value("Gap")) }
 
 test "a size that's refused, or is the old one, leaves Redo and adds no step" {
   tab = open_tab("/")
@@ -95,7 +96,7 @@ test "a refused size neither joins two steps nor splits one" {
   tab.click("Fixed size")
   for typed in ["5000", "150"] { enter(tab, "Size", typed) }
   tab.click("Undo")
-  expect tab.texts(css(".along-column .track")) == ["300px", "1fr", "1fr", "280px"]
+  expect column_labels(tab) == ["300px", "1fr", "1fr", "280px"]
 }
 
 test "the arrows in a size make one step, or none if they end where they began" {
@@ -140,7 +141,7 @@ test "Undo forgets a size that's being typed once another tab changes the design
 test "a refused size doesn't bring back one that another tab has replaced" {
   tab = open_tab("/")
   newer = json.encode(Example.dashboard.design())
-  tab.store(:unsent, "design", newer, is_heard: false)
+  keep_text(tab, newer, is_heard: false)
   tab.click("Column 1: 220px")
   enter(tab, "Size", "5000")
   expect column_and_gap(tab) == ("200px", "16") and tab.is_disabled("Undo")
@@ -175,11 +176,11 @@ test "resizing the same column in two layouts is two steps for Undo" {
     tab.press("escape")
   }
 
-  expect tab.texts(css(".along-column .track")) == ["1fr", "5fr", "1fr"]
+  expect column_labels(tab) == ["1fr", "5fr", "1fr"]
   tab.click("Undo")
-  expect tab.texts(css(".along-column .track")) == ["1fr", "1fr", "1fr"]
+  expect column_labels(tab) == ["1fr", "1fr", "1fr"]
   pick_layout(tab, "Phone")
-  expect tab.texts(css(".along-column .track")) == ["1fr", "5fr"]
+  expect column_labels(tab) == ["1fr", "5fr"]
 }
 
 test "a grid has from one to twelve tracks each way" {
@@ -195,16 +196,8 @@ test "a grid has from one to twelve tracks each way" {
   expect tab.is_disabled("Remove")
 }
 
-fn row_labels(tab: BrowserTab) -> List<Text> { tab.texts(css(".along-row .track")) }
-
-fn open_dashboard() -> BrowserTab {
-  tab = open_tab("/")
-  tab.store(:unsent, "design", json.encode(Example.dashboard.design()))
-  tab
-}
-
 test "a row that's made to fit starts at its fixed size, or at 0, and its label says so" {
-  tab = open_dashboard()
+  tab = open_design(Example.dashboard.design())
   for row in ["Row 1: 72px", "Row 3: 3fr"] {
     tab.click(row)
     tab.click("Fit the content")
@@ -228,7 +221,7 @@ test "a fitting row that's made fixed takes its least height, if it has one" {
     ("0", "Fixed size", "80px"),
     ("150", "Share the leftover", "1fr"),
   )
-  tab = open_dashboard()
+  tab = open_design(Example.dashboard.design())
   tab.click("Row 1: 72px")
   tab.click("Fit the content")
   enter(tab, "At least", least)
@@ -258,7 +251,7 @@ test "a column's least width outlasts a change of shares, but not being fixed" {
   for key in ["ctrl+a", "2", "0", "0"] { tab.press_in("At least", key) }
   enter(tab, "Shares", "3")
   tab.click("Share the leftover")
-  expect tab.texts(css(".along-column .track"))[1] == "3fr ≥200"
+  expect column_labels(tab)[1] == "3fr ≥200"
   expect tab.is_visible("Column 2: 3fr, at least 200px")
   tab.click("Fixed size")
   expect not tab.is_visible("At least")
@@ -274,7 +267,7 @@ test "shares and a least width are a step each for Undo, and a width of 0 is non
   }
 
   for label in ["3fr", "3fr ≥200", "1fr ≥200"] {
-    expect tab.texts(css(".along-column .track"))[1] == label
+    expect column_labels(tab)[1] == label
     tab.press_in("Undo", "enter")
   }
 
