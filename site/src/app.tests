@@ -1,5 +1,5 @@
 import test_tabs { css, open_blank_tab, open_tab, role }
-import ./steps { cell, keep_text, open_example, picture, unread_text }
+import ./steps { cell, picture }
 
 with test_tabs
 
@@ -32,21 +32,6 @@ test "on a phone's touch screen, the top bar and the buttons of a panel are whol
 
   expect boxes.size == 2 + 6 + 6 + 7
   for box in boxes { expect box.x >= 0.0 and box.x + box.width <= F64(width) }
-}
-
-test "a double click on a repair makes only that repair" {
-  tab = open_example("A tangle to mend")
-  tab.double_click("Repair menu")
-  expect tab.texts(css(".repair button")) == ["Repair footer", "Repair article"]
-}
-
-test "a damaged design is reported" {
-  tab = open_tab("/")
-  keep_text(tab, "[]")
-  tab.reload()
-  expect tab.is_visible("The design that this browser kept couldn’t be read, so here’s an example.")
-  tab.click(cell(2, 1))
-  expect picture(tab) == "hhhh/haas/maas/mfff" and unread_text(tab) == "[]"
 }
 
 test "nothing that's done at random breaks the page" {

@@ -6,6 +6,21 @@ import ./rules/design { Design }
 // The magazine's desktop layout, which is what a first visit shows.
 pub const first_picture = "hhhh/maas/maas/mfff"
 
+// Every number field, after the button that opens its panel if it has one.
+pub const number_fields: List<(Text, Text)> = [
+  ("Column 1: 220px", "Size"),
+  ("Row 2: 1fr", "Shares"),
+  ("Row 1: fit the content, at least 96px", "At least"),
+  ("Column 2: 1fr", "At least"),
+  ("", "From"),
+  ("", "Gap"),
+  ("", "Margin"),
+  ("", "Max. page width"),
+  ("", "Min. width"),
+  ("", "Narrowest screen"),
+  ("", "Screen width"),
+]
+
 pub fn cell(row: Int, column: Int) -> Text { css("#cell-{row - 1}-{column - 1}") }
 
 pub fn enter(tab: BrowserTab, field: Str, text: Str) {
@@ -51,6 +66,38 @@ pub fn stroke(tab: BrowserTab, from: Str, to: Str) {
   tab.pointer_up()
 }
 
+pub type Pointer = mouse | finger
+
+// All that can be dragged, with how far to drag it.
+pub table Draggable | selector: Str                                     | across: F64 | down: F64 {
+  canvas            | "#cell-1-0"                                       | 300.0       | 0.0
+  breakpoint        | "[aria-label='Start of Tablet']"                  | -150.0      | 0.0
+  slider            | "#ruler input"                                    | -300.0      | 0.0
+  preview_edge      | ".handle"                                         | -200.0      | 0.0
+  region            | ".region-rows li:first-child button:not(.swatch)" | 0.0         | 90.0
+}
+
+pub fn drag_with(tab: BrowserTab, pointer: Pointer, part: Draggable) {
+  hold_and_move(tab, pointer, part)
+  if pointer is :mouse { tab.pointer_up() } else { tab.finger_up() }
+}
+
+pub fn hold_and_move(tab: BrowserTab, pointer: Pointer, part: Draggable) {
+  box = tab.bounding_box(css(part.selector))
+  (page, x, y) = (css("html"), box.x + box.width / 2.0, box.y + box.height / 2.0)
+  match pointer {
+    :mouse => {
+      tab.point_at(page, x, y)
+      tab.pointer_down()
+      tab.point_at(page, x + part.across, y + part.down)
+    }
+    :finger => {
+      tab.finger_down(page, x, y)
+      tab.finger_move(page, x + part.across, y + part.down)
+    }
+  }
+}
+
 // The canvas, with the first letter of each cell's region, or a dot if it's empty.
 pub fn picture(tab: BrowserTab) -> Text {
   rows = tab.count(css(".cell[id$='-0']"))
@@ -71,6 +118,8 @@ pub fn picture(tab: BrowserTab) -> Text {
 pub fn row_labels(tab: BrowserTab) -> List<Text> { tab.texts(css(".along-row .track")) }
 pub fn column_labels(tab: BrowserTab) -> List<Text> { tab.texts(css(".along-column .track")) }
 pub fn checks(tab: BrowserTab) -> List<Text> { tab.texts(css(".finding p")) }
+
+pub fn column_and_gap(tab: BrowserTab) -> (Text, Text) { (column_labels(tab)[0], tab.value("Gap")) }
 
 // Opens a track's panel, enters one of its sizes, and closes it.
 pub fn resize_track(tab: BrowserTab, track: Str, field: Str, size: Str) {

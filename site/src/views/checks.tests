@@ -298,3 +298,9 @@ test "a grid that doesn't fit its maximum says so, and isn't offered a later sta
       + "Its fixed columns, least widths and spacing take 764 px."
   expect tab.texts(css(".fix")) == ["Read in Phone’s order"]
 }
+
+test "a double click on a repair makes only that repair" {
+  tab = open_example("A tangle to mend")
+  tab.double_click("Repair menu")
+  expect tab.texts(css(".repair button")) == ["Repair footer", "Repair article"]
+}

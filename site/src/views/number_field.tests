@@ -2,30 +2,14 @@ import json
 import test_tabs { BrowserTab, css, open_tab, role }
 import ../rules/examples { Example }
 import ../steps {
-  column_labels, enter, first_picture, keep_text, kept_text, open_design, open_with_steps_both_ways,
-  picture,
+  column_labels, enter, keep_text, kept_text, number_fields, open_design, open_with_steps_both_ways,
 }
 
 with test_tabs
 
-// Every number field, after the button that opens its panel if it has one.
-const fields: List<(Text, Text)> = [
-  ("Column 1: 220px", "Size"),
-  ("Row 2: 1fr", "Shares"),
-  ("Row 1: fit the content, at least 96px", "At least"),
-  ("Column 2: 1fr", "At least"),
-  ("", "From"),
-  ("", "Gap"),
-  ("", "Margin"),
-  ("", "Max. page width"),
-  ("", "Min. width"),
-  ("", "Narrowest screen"),
-  ("", "Screen width"),
-]
-
 test "no part of a refused number takes effect, in any field, however it's left" {
   set_time_limit(3m)
-  (opener, field) = each(fields)
+  (opener, field) = each(number_fields)
   tab = open_design(Example.magazine.design())
   before = json.encode(Example.magazine.design())
   for typed in ["99999", "2.5", "3e"] {
@@ -64,7 +48,7 @@ fn designs_by(tab: BrowserTab, button: Str) -> List<Text?> {
 
 test "typing that changes nothing leaves Undo and Redo alone, in any field, however it's left" {
   set_time_limit(5m)
-  (opener, field) = each(fields)
+  (opener, field) = each(number_fields)
   tab = open_with_steps_both_ways()
   history = (designs_by(tab, "Undo"), designs_by(tab, "Redo"))
   for way in WayOut.all {
@@ -101,7 +85,7 @@ test "Undo goes back through just the sizes that a track was left at, however ea
 
 test "a refused number leaves what another tab saved during the typing, in any field" {
   set_time_limit(3m)
-  (opener, field) = each(fields)
+  (opener, field) = each(number_fields)
   tab = open_tab("/")
   if not opener.is_empty() { tab.press_in(opener, "enter") }
   tab.type(field, "")
@@ -142,53 +126,6 @@ test "emptying the field removes the maximum, and one Undo brings it back" {
   expect tab.value("Max. page width") == "620"
   tab.click("Undo")
   expect tab.value("Max. page width") == "" and tab.is_disabled("Undo")
-}
-
-// The fields for text, as in `fields`.
-const text_fields: List<(Text, Text)> = [("", "Name"), ("", "Layout name"), ("", "New region")]
-
-test "in any field, Undo's keys act on the typing if there is any, and otherwise on the design" {
-  set_time_limit(3m)
-  (opener, field) = each(fields + text_fields)
-  typed = if text_fields.has((opener, field)) { "top" } else { "12" }
-  tab = open_with_steps_both_ways()
-  painted = kept_text(tab)
-  if not opener.is_empty() { tab.press_in(opener, "enter") }
-  as_it_was = tab.value(field)
-
-  tab.type(field, typed)
-  with_typing = kept_text(tab)
-  for _ in 0..2 {
-    tab.press("ctrl+shift+z")
-    expect tab.value(field) == typed and kept_text(tab) == with_typing
-    tab.press("ctrl+z")
-    expect tab.value(field) == as_it_was and kept_text(tab) == painted
-  }
-
-  tab.press("ctrl+z")
-  expect picture(tab) == first_picture and tab.is_disabled("Undo")
-  for _ in 0..2 { tab.press("ctrl+shift+z") }
-  expect picture(tab) == "hhhh/maas/haas/hfff" and tab.value(field) == as_it_was
-}
-
-test "taking back the typing leaves what another tab saved during it" {
-  tab = open_tab("/")
-  tab.click("Column 1: 220px")
-  tab.type("Size", "300")
-  newer = json.encode(Example.dashboard.design())
-  keep_text(tab, newer)
-  tab.press("ctrl+z")
-  expect tab.value("Size") == "200" and kept_text(tab) == newer
-}
-
-test "Undo's keys go on working when they remove the field that was typed in" {
-  tab = open_tab("/")
-  enter(tab, "Gap", "40")
-  tab.click("Add a row")
-  tab.click(css("#track-row-4"))
-  tab.type("At least", "50")
-  for _ in 0..3 { tab.press("ctrl+z") }
-  expect picture(tab) == first_picture and tab.value("Gap") == "24"
 }
 
 test "Undo takes back text that's no number from an empty field" {

@@ -1,9 +1,7 @@
-import json
-import test_tabs { BrowserTab, css, open_tab, role }
+import test_tabs { css, open_tab, role }
 import ../rules/examples { Example }
 import ../steps {
-  column_labels, enter, first_picture, keep_text, open_design, open_with_steps_both_ways,
-  pick_layout, picture, row_labels,
+  column_labels, enter, first_picture, open_design, pick_layout, picture, row_labels,
 }
 
 with test_tabs
@@ -48,105 +46,6 @@ test "a size that's refused leaves the track as it was" {
   expect column_labels(tab)[0] == "220px"
 }
 
-fn column_and_gap(tab: BrowserTab) -> (Text, Text) { (column_labels(tab)[0], tab.value("Gap")) }
-
-test "a size that's refused, or is the old one, leaves Redo and adds no step" {
-  tab = open_tab("/")
-  enter(tab, "Gap", "40")
-  tab.click("Undo")
-  tab.click("Column 1: 220px")
-  enter(tab, "Size", each("5000", "220"))
-  tab.click(css("h1"))
-  expect column_and_gap(tab) == ("220px", "24")
-  expect tab.is_enabled("Redo") and tab.is_disabled("Undo")
-  tab.click("Redo")
-  expect column_and_gap(tab) == ("220px", "40")
-}
-
-test "Undo passes over a size that was refused" {
-  tab = open_tab("/")
-  enter(tab, "Gap", "40")
-  tab.click("Column 1: 220px")
-  tab.type("Size", "5000")
-  tab.click(css("h1"))
-  tab.click("Undo")
-  expect column_and_gap(tab) == ("220px", "24")
-}
-
-test "a valid size shows as it's typed, and is one step for Undo" {
-  tab = open_tab("/")
-  enter(tab, "Gap", "40")
-  tab.click("Column 1: 220px")
-  tab.type("Size", "300")
-  expect column_and_gap(tab) == ("300px", "40")
-  tab.click(css("h1"))
-  expect column_and_gap(tab) == ("300px", "40")
-  tab.click("Undo")
-  expect column_and_gap(tab) == ("220px", "40")
-  tab.click("Undo")
-  expect column_and_gap(tab) == ("220px", "24")
-}
-
-test "a refused size neither joins two steps nor splits one" {
-  tab = open_tab("/")
-  tab.click("Column 1: 220px")
-  tab.type("Size", "300")
-  tab.click(css("h1"))
-  tab.click("Column 2: 1fr")
-  tab.click("Fixed size")
-  for typed in ["5000", "150"] { enter(tab, "Size", typed) }
-  tab.click("Undo")
-  expect column_labels(tab) == ["300px", "1fr", "1fr", "280px"]
-}
-
-test "the arrows in a size make one step, or none if they end where they began" {
-  tab = open_tab("/")
-  tab.click("Column 1: 220px")
-  for key in ["up", "down"] { tab.press_in("Size", key) }
-  expect tab.is_disabled("Undo")
-  for key in ["up", "up"] { tab.press(key) }
-  expect tab.value("Size") == "222"
-  tab.click("Undo")
-  expect tab.is_visible("Column 1: 220px") and tab.is_disabled("Undo")
-}
-
-test "a valid size does away with Redo, as any change does" {
-  tab = open_with_steps_both_ways()
-  tab.click("Column 1: 220px")
-  tab.type("Size", "300")
-  tab.click(css("h1"))
-  expect tab.is_disabled("Redo")
-  tab.press("ctrl+shift+z")
-  expect tab.is_visible("Column 1: 300px") and picture(tab) == "hhhh/maas/haas/mfff"
-}
-
-test "after a refused size, Undo still goes to the layout that it changes" {
-  tab = open_tab("/")
-  enter(tab, "Gap", "40")
-  pick_layout(tab, "Phone")
-  tab.click("Row 1: fit the content, at least 72px")
-  enter(tab, "At least", "5000")
-  tab.click("Undo")
-  expect (tab.value("Layout name"), tab.value("Gap")) == ("Desktop", "24")
-}
-
-test "Undo forgets a size that's being typed once another tab changes the design" {
-  (first, second) = (open_tab("/"), open_tab("/"))
-  first.click("Column 1: 220px")
-  first.type("Size", "300")
-  enter(second, "Gap", "40")
-  expect column_and_gap(first) == ("300px", "40") and first.is_disabled("Undo")
-}
-
-test "a refused size doesn't bring back one that another tab has replaced" {
-  tab = open_tab("/")
-  newer = json.encode(Example.dashboard.design())
-  keep_text(tab, newer, is_heard: false)
-  tab.click("Column 1: 220px")
-  enter(tab, "Size", "5000")
-  expect column_and_gap(tab) == ("200px", "16") and tab.is_disabled("Undo")
-}
-
 test "regions stretch over a new track, and shrink with a removed one" {
   tab = open_tab("/")
   tab.click("Add a row")
@@ -165,22 +64,6 @@ test "the chosen row is duplicated, and only in the layout in view" {
   expect picture(tab) == "hhh/mmm/aas/aas/fff"
   pick_layout(tab, "Desktop")
   expect picture(tab) == first_picture
-}
-
-test "resizing the same column in two layouts is two steps for Undo" {
-  tab = open_tab("/")
-  for name in ["Phone", "Tablet"] {
-    pick_layout(tab, name)
-    tab.click("Column 2: 1fr")
-    enter(tab, "Shares", "5")
-    tab.press("escape")
-  }
-
-  expect column_labels(tab) == ["1fr", "5fr", "1fr"]
-  tab.click("Undo")
-  expect column_labels(tab) == ["1fr", "1fr", "1fr"]
-  pick_layout(tab, "Phone")
-  expect column_labels(tab) == ["1fr", "5fr"]
 }
 
 test "a grid has from one to twelve tracks each way" {
@@ -257,21 +140,6 @@ test "a column's least width outlasts a change of shares, but not being fixed" {
   expect not tab.is_visible("At least")
   tab.click("Share the leftover")
   expect tab.value("At least") == "0" and tab.is_visible("Column 2: 1fr")
-}
-
-test "shares and a least width are a step each for Undo, and a width of 0 is none" {
-  tab = open_tab("/")
-  tab.click("Column 2: 1fr")
-  for (field, typed) in [("At least", "200"), ("Shares", "3"), ("At least", "0")] {
-    tab.type(field, typed)
-  }
-
-  for label in ["3fr", "3fr ≥200", "1fr ≥200"] {
-    expect column_labels(tab)[1] == label
-    tab.press_in("Undo", "enter")
-  }
-
-  expect tab.is_visible("Column 2: 1fr") and tab.is_disabled("Undo")
 }
 
 test "a sharing row has no least size" {
