@@ -52,6 +52,37 @@ async function checkWhileTyping(she) {
   assert.deepEqual([picture, fields.Gap], [withFifthRow, "24"]);
 }
 
+async function checkInHelp(she) {
+  await she.click("Add a row");
+  await she.click("Help");
+  for (const [key, picture] of [["ctrl+z", magazine], ["ctrl+shift+z", withFifthRow]]) {
+    await she.find("Close");
+    await she.press(key);
+    assert.equal((await she.look()).picture, picture);
+  }
+
+  await she.find("Close");
+}
+
+async function checkTypingComesBackUntilLeft(she) {
+  async function state() {
+    const { fields, canUndo, canRedo } = await she.look();
+    return [fields.Gap, canUndo, canRedo];
+  }
+
+  await she.type("Gap", "40");
+  await she.press("ctrl+z", "Tab");
+  await she.click("Gap");
+  await she.press("ctrl+shift+z");
+  assert.deepEqual(await state(), ["24", false, false]);
+
+  await she.type("Gap", "40");
+  await she.press("ctrl+z", "ctrl+shift+z", "Tab");
+  assert.deepEqual(await state(), ["40", true, false]);
+  await she.click("Undo");
+  assert.deepEqual(await state(), ["24", false, true]);
+}
+
 async function checkMenu(she) {
   await she.type("New region", "ad");
   await she.click("Add a row");
@@ -88,6 +119,8 @@ const checks = [
   checkInNewPanel,
   checkInReopenedPanel,
   checkWhileTyping,
+  checkInHelp,
+  checkTypingComesBackUntilLeft,
   checkMenu,
   checkGapFollows,
   checkScreenWidthFollows,

@@ -2,7 +2,7 @@
 import test_tabs { css, open_tab }
 import ../steps {
   begin_stroke, cell, column_and_gap, column_labels, enter, first_picture,
-  open_with_steps_both_ways, pick_layout, picture, stroke,
+  open_with_steps_both_ways, pick_layout, picture, row_labels, stroke,
 }
 
 with test_tabs
@@ -166,4 +166,19 @@ test "shares and a least width are a step each for Undo, and a width of 0 is non
   }
 
   expect tab.is_visible("Column 2: 1fr") and tab.is_disabled("Undo")
+}
+
+test "a column and a row that are made fixed are a step each" {
+  tab = open_tab("/")
+  for track in ["Column 2: 1fr", "Row 2: 1fr"] {
+    tab.click(track)
+    tab.click("Fixed size")
+    tab.press("escape")
+  }
+
+  expect column_labels(tab) == ["220px", "200px", "1fr", "280px"] and row_labels(tab)[1] == "80px"
+  tab.click("Undo")
+  expect (column_labels(tab)[1], row_labels(tab)[1]) == ("200px", "1fr")
+  tab.click("Undo")
+  expect column_labels(tab)[1] == "1fr" and tab.is_disabled("Undo")
 }

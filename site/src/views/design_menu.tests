@@ -24,6 +24,14 @@ test "an example replaces the design, and Undo brings that back" {
   expect picture(tab) == "hhhh/haas/maas/mfff"
 }
 
+test "an example that's open is left alone, and another replaces it without asking" {
+  tab = open_example("Magazine article")
+  expect tab.is_visible("“Magazine article” is already open.") and tab.is_disabled("Undo")
+  choose_example(tab, "Dashboard")
+  expect not tab.is_visible("Replace it") and tab.is_enabled("Undo")
+  expect tab.is_visible("Opened “Dashboard”. Undo brings back what you had.")
+}
+
 test "a look at an example in a second tab doesn't destroy the design" {
   (first, second) = (open_tab("/"), open_tab("/"))
   first.click(cell(2, 1))

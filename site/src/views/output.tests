@@ -68,3 +68,15 @@ test "the code is held back as soon as a stroke bends a region" {
   tab.point_at(cell(2, 4), 12.0, 12.0)
   expect tab.is_enabled("Download")
 }
+
+test "each part of the code, and the design, is downloaded under its own name" {
+  tab = open_tab("/")
+  for part in ["CSS", "HTML", "Whole page"] {
+    tab.click(part)
+    tab.click("Download")
+  }
+
+  tab.click("Save")
+  expect tab.downloads().map(file => file.name)
+    == ["layout.css", "regions.html", "layout.html", "design.json"]
+}

@@ -88,3 +88,15 @@ test "there can be from none to twelve regions" {
   for number in 1..=12 { add(tab, "part {number}") }
   expect tab.is_visible("A design can have up to 12 regions.")
 }
+
+test "a new region has the element that its name suggests, and a minimum width of 120" {
+  tab = open_tab("/")
+  for (name, element) in [("hero", "figure"), ("nav", "nav"), ("promo", "section")] {
+    add(tab, name)
+    expect ["Name", "Element", "Min. width"].map(field => tab.value(field))
+      == [name, element, "120"]
+  }
+
+  notes = tab.texts(css(".is-note p"))
+  expect notes.size == 10 and notes.all(note => note.contains(" is left out of "))
+}

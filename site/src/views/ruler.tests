@@ -74,6 +74,24 @@ test "a new layout starts as a copy, and is painted by itself" {
   expect tab.value("Layout name") == "Wide" and picture(tab) == first_picture
 }
 
+test "there can be six layouts, and picking one goes to a common width, or else to its middle" {
+  tab = open_tab("/")
+  for (start, name) in [("1400", "Layout 4"), ("1600", "Layout 5"), ("1800", "Layout 6")] {
+    enter(tab, "Screen width", start)
+    tab.click("New layout from here")
+    expect tab.value("Layout name") == name
+  }
+
+  expect tab.is_visible("A design can have 6 layouts.")
+  expect not tab.is_visible("New layout from here")
+  for (name, width) in [
+    ("Layout 4", 1500), ("Layout 5", 1700), ("Layout 6", 1920), ("Desktop", 1280),
+  ] {
+    pick_layout(tab, name)
+    expect tab.value("Screen width") == "{width}"
+  }
+}
+
 test "a half-typed number goes to the layout that it was typed for" {
   tab = open_tab("/")
   tab.type("Gap", "40")
