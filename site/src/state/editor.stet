@@ -1,11 +1,10 @@
 // The design that's open, with its history. Every change to it goes through this file.
-import storage
 import extra/undo
 import widgets/toasts
-import ../rules/design { Design, read_design }
-import ../rules/examples { Example }
+import ../rules/design { Design }
 import ../rules/layouts { Layout }
 import ../rules/sheet { sheet_for }
+import ./store
 
 // Undo and Redo go to the width at which a step was made, so that they show what they change.
 data Step { design: Design, made_at: Size }
@@ -15,21 +14,7 @@ pub type Dragger = stroke(pointer: Int) | breakpoint(index: Size)
 
 data Drag { dragger: Dragger, draft: Design }
 
-data Outdated {}
-
-// Where earlier versions of the page kept the design. It's only read, and stands in until the first
-// edit. Copying it as the page opens could replace what's still to come back after a crash.
-live earlier_store = storage.slot("design", Example.magazine.design(), from_text: read_design)
-var is_earlier_outdated = Storage.get(:unsent, "design") is not none
-
-// Only this area is on disk in time to outlast a browser that's killed.
-live store = storage.slot(
-  "design",
-  if @is_earlier_outdated { Example.magazine.design() } else { @earlier_store.value },
-  from_text: read_design,
-  area: :unsent,
-  on.outside_change: forget_history(),
-)
+live kept = store.kept_design(on.outside_change: forget_history())
 
 var history = undo.History<Step>.new()
 var last_made_at: Size = 0
@@ -44,7 +29,7 @@ var held: Drag? = none
 // The screen width that's being looked at. It decides which layout is being painted.
 pub var width: Size = 1280
 
-pub live saved = @store.value
+pub live saved = @kept.value
 pub live shown = @held?.draft else @saved
 pub live regions = @shown.regions
 pub live layouts = @shown.layouts
@@ -53,9 +38,7 @@ pub live layout = @layouts.all[@index]
 pub live grid = @layout.grid
 pub live styles = sheet_for(@shown)
 pub live is_dragging = @held is not none
-
-pub live is_unreadable =
-  @store.is_unreadable or (@store.found is none and @earlier_store.is_unreadable)
+pub live is_unreadable = @kept.is_unreadable
 
 pub live can_undo = @open_step is not none or @history.can_undo()
 pub live can_redo = @open_step is none and @history.can_redo()
@@ -122,14 +105,8 @@ fn save_in_open_step(next: Design) {
   write(next)
 }
 
-// A tab that was frozen may have missed another's saves, and mustn't put its old design back.
 fn write(next: Design) {
-  seen = copy @saved
-  @store.change(newest => {
-    if newest != seen { fail Outdated {} }
-    newest = next
-  }) catch _ {
-    @store.read_again()
+  @kept.write(next) catch _ {
     forget_history()
     toasts.show(
       "Another tab has changed this design, so your last change wasn’t made.",
