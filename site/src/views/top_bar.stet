@@ -1,6 +1,7 @@
 import icons { Icon }
 import ../state/commands
 import ../state/editor
+import ../state/history
 import ./design_menu { DesignMenu }
 import ./help { Help }
 
@@ -14,7 +15,7 @@ pub view TopBar() {
         class="ghost icon"
         aria-label="Undo"
         data-tip="Undo"
-        disabled={not editor.can_undo}
+        disabled={not history.can_undo}
         on.click={editor.step_back()}
       >
         <Icon name={icons.undo_2}/>
@@ -23,7 +24,7 @@ pub view TopBar() {
         class="ghost icon"
         aria-label="Redo"
         data-tip="Redo"
-        disabled={not editor.can_redo}
+        disabled={not history.can_redo}
         on.click={editor.step_forward()}
       >
         <Icon name={icons.redo_2}/>

@@ -4,6 +4,7 @@ import widgets/menus { Popover }
 import ../rules/grid { Axis, max_tracks }
 import ../rules/track { Track, max_pixels, max_shares }
 import ../state/editor
+import ../state/history
 import ./number_field { NumberField }
 
 table title_of(axis: Axis) -> Str {
@@ -152,7 +153,7 @@ view TrackEditor(
 
   // A panel that's closed may not have finished its step, so the next to open does.
   fn open() {
-    editor.finish_step()
+    history.finish_step()
     on.open()
   }
 
@@ -191,7 +192,7 @@ view TrackEditor(
         most={max_pixels}
         is_instant={true}
         on.set={resize(:fixed(value))}
-        on.finish={editor.finish_step()}
+        on.finish={history.finish_step()}
       />
       :share(shares) | :share_at_least(shares, _) => {
         <NumberField
@@ -202,7 +203,7 @@ view TrackEditor(
           most={max_shares}
           is_instant={true}
           on.set={resize(Track.sharing(value, track.least()))}
-          on.finish={editor.finish_step()}
+          on.finish={history.finish_step()}
         />
         if axis is :column {
           <LeastField least={track.least()} on.set={resize(Track.sharing(shares, value))}/>
@@ -259,6 +260,6 @@ view LeastField(least: Int, on.set: Int) {
     most={max_pixels}
     is_instant={true}
     on.set={on.set(value)}
-    on.finish={editor.finish_step()}
+    on.finish={history.finish_step()}
   />
 }
