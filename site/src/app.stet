@@ -6,6 +6,7 @@ import ./state/commands
 import ./state/double_press
 import ./state/editor
 import ./state/typing
+import ./state/undo_keys
 import ./views/checks { Checks }
 import ./views/easel { Easel }
 import ./views/output { Output }
@@ -19,9 +20,12 @@ view Page() {
     class="app"
     on.mount={
       typing.finish_before_drags(element)
-      commands.take_over_undo(element)
+      undo_keys.listen(element)
     }
-    on.keydown={commands.press(event)}
+    on.keydown={
+      undo_keys.press(event)
+      commands.press(event)
+    }
     on.pointerdown={double_press.note(event)}
     on.pointerup={double_press.note(event)}
   >

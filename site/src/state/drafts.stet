@@ -1,14 +1,17 @@
-// What has been typed in one field, and is waiting to be entered.
-import browser
-import ./commands
+// A draft is what has been typed in one field, and is waiting to be entered.
+import ./undo_keys { Request }
 
-// To the keys for Undo and Redo, the typing is all one step. `on.take_back` gets the text that Undo
-// took out of the field, and `on.bring_back` says that Redo has put it in again.
-pub helper draft(on.take_back: Text, on.bring_back: Text) {
+// What a field has just been made to say, and the draft that this takes the place of.
+pub data Typing { text: Text, replaced: Text? }
+
+// To Undo and Redo, a draft is all one step. `on.take_back` gets the text that Undo took out of the
+// field, and `on.bring_back` says that Redo has put it in again.
+pub helper draft(on.type: Typing, on.take_back: Text, on.bring_back: Text) {
   pub var text: Text? = none
   var taken_back: Text? = none
 
   pub fn note(typed: Str) {
+    on.type(Typing { text: typed, replaced: @text })
     @text = typed
     @taken_back = none
   }
@@ -19,34 +22,29 @@ pub helper draft(on.take_back: Text, on.bring_back: Text) {
     @text.take()
   }
 
-  pub fn press(key: KeyEvent) {
-    if undo_or_redo(browser.event_of(key.handle) else return) { key.stop_propagation() }
-  }
-
-  // The browser's menu asks the field that was last typed in, even if she has left it.
-  pub fn hear_menu(field: HTMLElement) {
-    field.on_beforeinput(event => {
-      if field.matches(":focus") and undo_or_redo(event) { event.stop_propagation() }
-    })
-  }
-
   // Returns false if there's no typing for it to act on, so that it's for the design.
-  fn undo_or_redo(event: Event) -> Bool {
-    is_undo = (commands.history_action(event) else return false) is :undo
-    if @text is none and (is_undo or @taken_back is none) {
-      @taken_back = none
-      return false
+  pub fn answer(request: Request) -> Bool {
+    match request {
+      :undo => take_back()
+      :redo => bring_back()
     }
+  }
 
-    event.prevent_default()
-    if is_undo and @text.take() is some(typed) {
-      @taken_back = typed
-      on.take_back(typed)
-    } else if @taken_back.take() is some(typed) {
+  // Once an Undo has gone on to the design, Redo is for the design too.
+  fn take_back() -> Bool {
+    @taken_back = @text.take()
+    typed = copy @taken_back else return false
+    on.take_back(typed)
+    true
+  }
+
+  // While a draft is waiting there's nothing to bring back, but the design is still left alone.
+  fn bring_back() -> Bool {
+    if @taken_back.take() is some(typed) {
       @text = typed
       on.bring_back(typed)
     }
 
-    true
+    @text is not none
   }
 }

@@ -2,6 +2,7 @@
 import browser
 import widgets/toasts
 import ../state/drafts
+import ./draft_input { DraftInput }
 
 // With `is_instant` it does so at each key. A field in a popover needs that, since a press
 // elsewhere removes it before the browser has reported its change. `on.finish` says that a new
@@ -21,7 +22,11 @@ pub view NumberField(
 ) {
   var before_typing = number
   var input: HTMLInputElement? = none
-  live draft = drafts.draft(on.take_back: take_back(value), on.bring_back: pass_on(value, none))
+  live draft = drafts.draft(
+    on.type: pass_on(value.text, value.replaced),
+    on.take_back: take_back(value),
+    on.bring_back: pass_on(value, none),
+  )
   live shown = number.map(it => "{it}") else ""
 
   fn number_in(typed: Str) -> Int? {
@@ -38,11 +43,6 @@ pub view NumberField(
     is_from_typing = so_far is some(earlier) and outcome_of(earlier) == number
     if not is_from_typing { @before_typing = number }
     if is_instant and outcome_of(typed) is some(outcome) { on.set(outcome) }
-  }
-
-  fn note(typed: Str) {
-    pass_on(typed, @draft.text)
-    @draft.note(typed)
   }
 
   // Empty text is no number, so it leaves the one from before the typing.
@@ -82,19 +82,15 @@ pub view NumberField(
   <label class="field">
     <span>{label}</span>
     <span class="input">
-      <input
+      <DraftInput
+        draft={@draft}
+        shown={@shown}
         type="number"
         aria-label={label}
         min={least}
         max={most}
         placeholder={if is_optional { "none" } else { none }}
-        value={@draft.text else @shown}
-        on.mount={
-          @input = element.as<HTMLInputElement>()
-          @draft.hear_menu(element)
-        }
-        on.input={note(value)}
-        on.keydown={@draft.press(event)}
+        on.appear={@input = value.as<HTMLInputElement>()}
         on.keydown.enter={finish()}
         on.blur={finish()}
         on.change={enter()}

@@ -20,7 +20,7 @@
 .name { overflow: hidden; font-weight: 600; text-overflow: ellipsis; white-space: nowrap; }
 
 .new-region { display: flex; flex-direction: row; gap: 0.35rem; }
-.new-region input { flex: 1; min-width: 0; }
+.new-region :global(input) { flex: 1; min-width: 0; }
 
 .settings { display: grid; gap: 0.4rem; padding: 0.6rem; border-radius: 10px; background: var(--wash); }
 .settings :global(.field) { justify-content: space-between; }

@@ -1,5 +1,4 @@
 // The regions, which are both the palette to paint from and the reading order.
-import browser
 import icons { Icon }
 import extra/sortable { Sortable }
 import ../rules/names { read_name }
@@ -9,6 +8,7 @@ import ../state/drafts
 import ../state/editor
 import ../state/painter
 import ./colors { hue_of }
+import ./draft_input { DraftInput }
 import ./number_field { NumberField }
 import ./text_field { TextField }
 
@@ -59,7 +59,7 @@ view Swatch(region: Region) {
 
 view NewRegion() {
   var complaint = ""
-  live draft = drafts.draft(on.take_back: @complaint = "")
+  live draft = drafts.draft(on.type: @complaint = "", on.take_back: @complaint = "")
   live typed = @draft.text else ""
 
   fn add() {
@@ -75,17 +75,12 @@ view NewRegion() {
     <p class="hint">"A design can have up to {max_regions} regions."</p>
   } else {
     <form class="new-region" on.submit={add()}>
-      <input
+      <DraftInput
+        draft={@draft}
+        shown=""
         aria-label="New region"
         placeholder="New region"
         autocomplete="off"
-        value={@typed}
-        on.input={
-          @draft.note(value)
-          @complaint = ""
-        }
-        on.mount={@draft.hear_menu(element)}
-        on.keydown={@draft.press(event)}
         // Other edits may be made before she's back, and Undo is then for those.
         on.blur={if @typed.is_empty() { _ = @draft.end() }}
       />

@@ -1,20 +1,18 @@
 // A field that shows `text`, except while what's typed in it is waiting to be entered.
-import browser
 import ../state/drafts
+import ./draft_input { DraftInput }
 
-pub view TextField(text: Str, on.set: Text, ...input) {
+pub view TextField(text: Str, on.set: Text, ...DraftInput) {
   live draft = drafts.draft()
 
   fn enter() {
     if @draft.end() is some(typed) { on.set(typed) }
   }
 
-  <input
+  <DraftInput
+    draft={@draft}
+    shown={text}
     autocomplete="off"
-    value={@draft.text else text}
-    on.input={@draft.note(value)}
-    on.mount={@draft.hear_menu(element)}
-    on.keydown={@draft.press(event)}
     on.keydown.enter={enter()}
     on.blur={enter()}
     on.change={enter()}
