@@ -3,9 +3,8 @@ import widgets/dialog
 import widgets/toasts
 import widgets/tooltips
 import ./state/commands
-import ./state/double_press
 import ./state/editor
-import ./state/typing
+import ./state/presses
 import ./state/undo_keys
 import ./views/checks { Checks }
 import ./views/easel { Easel }
@@ -19,15 +18,15 @@ view Page() {
   <div
     class="app"
     on.mount={
-      typing.finish_before_drags(element)
+      presses.enter_typing_before_drags(element)
       undo_keys.listen(element)
     }
     on.keydown={
       undo_keys.press(event)
       commands.press(event)
     }
-    on.pointerdown={double_press.note(event)}
-    on.pointerup={double_press.note(event)}
+    on.pointerdown={presses.note(event)}
+    on.pointerup={presses.note(event)}
   >
     <TopBar/>
     if editor.is_unreadable {

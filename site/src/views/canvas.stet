@@ -1,10 +1,9 @@
 // The grid that regions are painted on, with a pointer or with the keys.
 import ../rules/geometry { edges_of, track_at }
 import ../rules/grid { Cell }
-import ../state/double_press
 import ../state/editor
 import ../state/painter
-import ../state/typing
+import ../state/presses
 import ./colors { hue_of }
 import ./labels { RegionLabels }
 import ./repair_outline { RepairOutline }
@@ -31,8 +30,7 @@ fn cell_under(event: PointerEvent) -> Cell {
 }
 
 fn press(event: PointerEvent) {
-  if event.button != 0 or typing.has_changed_layout or double_press.is_second(event) { return }
-  painter.press(event.id, cell_under(event))
+  if presses.may_paint(event) { painter.press(event.id, cell_under(event)) }
 }
 
 fn move_cursor(event: KeyEvent) {

@@ -4,8 +4,8 @@ import page
 import extra/panes/divider { Divider }
 import ../rules/findings { findings_in }
 import ../rules/layouts { Widths, max_breakpoint, max_layouts }
-import ../state/double_press
 import ../state/editor
+import ../state/presses
 import ../state/screens
 import ./number_field { NumberField }
 import ./thumbnail { Thumbnail }
@@ -56,7 +56,7 @@ pub view Ruler() {
         min="0"
         max={screens.extent}
         value={editor.width}
-        on.pointerdown={@is_second_press = double_press.is_second(event)}
+        on.pointerdown={@is_second_press = presses.is_second(event)}
         on.keydown={@is_second_press = false}
         on.input={if not @is_second_press { editor.look_at(value) }}
       />
