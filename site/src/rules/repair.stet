@@ -2,6 +2,7 @@
 import ./grid { Cell, Grid, RegionId }
 import ./regions { Region }
 import ./shape { Rect, fills, is_left_out, is_misshapen, is_solid, shape_of }
+import ./words { listed }
 
 // The grid once the region has been given the whole rectangle, and erased everywhere else.
 pub fn reshaped(grid: Grid, id: RegionId, rect: Rect) -> Grid {
@@ -194,9 +195,7 @@ pub proof fn losses_are_exact(grid: Grid, id: RegionId, regions: [Region], offer
 
 // Gives a phrase such as "2 cells from header, 1 cell from menu and 1 cell from sidebar".
 pub fn describe_losses(losses: [Loss]) -> Text? {
-  var parts = losses.map(it => "{it.cells.with_noun("cell", "cells")} from {it.region.name}")
-  last = try parts.pop()
-  if parts.is_empty() { last } else { "{parts.join(", ")} and {last}" }
+  listed(losses.map(it => "{it.cells.with_noun("cell", "cells")} from {it.region.name}"))
 }
 
 fn cost(grid: Grid, id: RegionId, rect: Rect, cells: [Cell]) -> Int {

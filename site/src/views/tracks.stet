@@ -3,6 +3,8 @@ import icons { Icon }
 import widgets/menus { Popover }
 import ../rules/grid { Axis, max_tracks }
 import ../rules/track { Track, max_pixels, max_shares }
+import ../rules/track_kinds { Kind, changed_to, is_offered, kind_of }
+import ../rules/words { listed }
 import ../state/editor
 import ../state/history
 import ./number_field { NumberField }
@@ -10,11 +12,6 @@ import ./number_field { NumberField }
 table title_of(axis: Axis) -> Str {
   :row    => "Row"
   :column => "Column"
-}
-
-table first_fixed_size(axis: Axis) -> Track {
-  :row    => :fixed(80)
-  :column => :fixed(200)
 }
 
 table Direction | axis: Axis | step: Int {
@@ -36,16 +33,6 @@ fn names_bent_by(index: Size, direction: Direction) -> List<Text> {
   if not editor.grid.are_neighbors(direction.axis, index, to) { return [] }
   bent = editor.grid.bent_by_move(direction.axis, index, to)
   editor.regions.all.filter(region => bent.has(region.id)).map(region => "{region.name}")
-}
-
-fn listed(names: [Text]) -> Text {
-  last = names.size - 1
-  if last == 0 { names[0] } else { "{names[..last].join(", ")} and {names[last]}" }
-}
-
-// A fitting row's least height carries over, as its size does on the way there.
-fn made_fixed(track: Track, axis: Axis) -> Track {
-  if track is :fit(least) and least > 0 { :fixed(least) } else { first_fixed_size(axis) }
 }
 
 fn has_least_size(track: Track) -> Bool { track is not :fixed(_) and track.least() > 0 }
@@ -160,27 +147,13 @@ view TrackEditor(
   <div class="track-editor" on.mount={open()}>
     <b tabindex="-1" autofocus={@is_stopped}>{title}</b>
     <div class="segmented" role="group" aria-label="Sizing">
-      <button
-        class="small"
-        aria-pressed={track is :fixed(_)}
-        on.click={if track is not :fixed(_) { resize(made_fixed(track, axis)) }}
-      >
-        "Fixed size"
-      </button>
-      <button
-        class="small"
-        aria-pressed={track.shares() > 0}
-        on.click={if track.shares() == 0 { resize(:share(1)) }}
-      >
-        "Share the leftover"
-      </button>
-      if axis is :row {
+      for kind in Kind.all.filter(it => is_offered(it, axis)) {
         <button
           class="small"
-          aria-pressed={track is :fit(_)}
-          on.click={resize(:fit(track.least()))}
+          aria-pressed={kind == kind_of(track)}
+          on.click={resize(changed_to(track, kind, axis) else return)}
         >
-          "Fit the content"
+          {kind.label}
         </button>
       }
     </div>
@@ -245,9 +218,8 @@ view MoveButtons(axis: Axis, index: Size, focused: Direction?, on.move: Directio
     }
   </div>
   for direction in directions {
-    names = names_bent_by(index, direction)
-    if not names.is_empty() {
-      <p class="hint">"Moving it {direction.name} would break up {listed(names)}."</p>
+    if listed(names_bent_by(index, direction)) is some(names) {
+      <p class="hint">"Moving it {direction.name} would break up {names}."</p>
     }
   }
 }
