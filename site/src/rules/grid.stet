@@ -56,6 +56,8 @@ pub fn Grid.tracks(self, axis: Axis) -> [Track] {
   if axis is :row { @rows } else { @columns }
 }
 
+pub fn Grid.is_full(self, axis: Axis) -> Bool { @tracks(axis).size == max_tracks }
+
 pub fn Grid.has(self, cell: Cell) -> Bool {
   0 <= cell.row < @rows.size and 0 <= cell.column < @columns.size
 }

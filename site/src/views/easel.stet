@@ -8,7 +8,7 @@ import ./canvas { Canvas }
 import ./colors { hue_of }
 import ./number_field { NumberField }
 import ./text_field { TextField }
-import ./tracks { TrackSizes }
+import ./tracks { TrackLabels }
 
 pub view Easel() {
   <section class="panel" id="easel" aria-label="Painter">
@@ -41,8 +41,8 @@ pub view Easel() {
       style.--rows={editor.grid.rows.size}
       style.--columns={editor.grid.columns.size}
     >
-      <TrackSizes axis={:column} edges={canvas.column_edges}/>
-      <TrackSizes axis={:row} edges={canvas.row_edges}/>
+      <TrackLabels axis={:column} edges={canvas.column_edges}/>
+      <TrackLabels axis={:row} edges={canvas.row_edges}/>
       <Canvas/>
     </div>
     <LayoutSettings key={editor.index}/>
