@@ -4,13 +4,11 @@
 import assert from "node:assert/strict";
 import { withTab } from "./support/chromium.mjs";
 import { designs } from "./support/designs.mjs";
-import { filesFor, paste } from "./support/painter.mjs";
+import { measureOn, paste, rounding } from "./support/frames.mjs";
+import { filesFor } from "./support/painter.mjs";
 
 // No row has to grow for its text on a screen this tall.
 const screenHeight = 3000;
-
-// Chromium rounds each track to a 64th of a pixel, and there are up to twelve.
-const rounding = 12 / 64;
 
 // Ways in which a designer can give every region a display, short of !important.
 const ownStyles = {
@@ -24,20 +22,17 @@ const ownStyles = {
     paste(css, html.replaceAll(` class="page-`, ` style="${hers}" class="page-`)),
 };
 
-// Runs in a blank page, and returns the regions' boxes on each screen. A hidden region has none.
-async function measure(html, screens, height) {
-  const frame = Object.assign(document.createElement("iframe"), { srcdoc: html });
-  await new Promise((loaded) => document.body.append(Object.assign(frame, { onload: loaded })));
-
-  return screens.map((screen) => {
-    frame.style = `border: 0; width: ${screen}px; height: ${height}px`;
-    return [...frame.contentDocument.querySelectorAll(".page > *")].map((element) => ({
-      name: element.textContent,
-      box: element.getClientRects()[0]?.toJSON() ?? null,
-      display: frame.contentWindow.getComputedStyle(element).display,
-    }));
-  });
+// Runs in the browser, and returns the regions' boxes. A hidden region has none.
+function regionsOf(page) {
+  return [...page.children].map((element) => ({
+    name: element.textContent,
+    box: element.getClientRects()[0]?.toJSON() ?? null,
+    display: getComputedStyle(element).display,
+  }));
 }
+
+const measure = (tab, html, widths) =>
+  measureOn(tab, html, { widths, height: screenHeight }, regionsOf);
 
 // Where the tracks with these indexes begin, and how far they reach.
 function stretch(tracks, indexes, room, { gap, margin }) {
@@ -84,8 +79,7 @@ function checkBox(box, painted, where) {
 async function checkPage(tab, design, title, html, paintedDisplay = "block") {
   const around = (start) => [start - 1, start - 0.5, start, start + 1];
   const screens = [320, 4200, ...design.layouts.starts.flatMap(around)].filter((it) => it > 0);
-  await tab.visit("about:blank");
-  const measured = await tab.run(measure, html, screens, screenHeight);
+  const measured = await measure(tab, html, screens);
 
   const regions = design.regions.all;
   for (const [at, screen] of screens.entries()) {
@@ -107,9 +101,8 @@ async function checkSidebar(tab, { CSS, HTML }) {
     ["grid", paste(".page aside { display: grid; }" + CSS, HTML)],
     ["grid", paste(CSS, HTML.replace("<aside", `<aside style="display: grid"`))],
   ];
-  await tab.visit("about:blank");
   for (const [hers, html] of pages) {
-    const measured = await tab.run(measure, html, [375, 599, 600, 800], screenHeight);
+    const measured = await measure(tab, html, [375, 599, 600, 800]);
     const onEachScreen = (name) => measured.flat().filter((it) => it.name === name);
     assert.deepEqual(onEachScreen("sidebar").map((it) => it.display), ["none", "none", hers, hers]);
     assert.equal(onEachScreen("article")[0].box.width, 343);

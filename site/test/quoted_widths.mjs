@@ -4,31 +4,21 @@
 import assert from "node:assert/strict";
 import { withTab } from "./support/chromium.mjs";
 import { article, chooser, design, fr, frAtLeast, layout, px } from "./support/designs.mjs";
-import { filesFor, paste } from "./support/painter.mjs";
+import { measureOn, paste, rounding } from "./support/frames.mjs";
+import { filesFor } from "./support/painter.mjs";
+import { personAt } from "./support/person.mjs";
 
-// Chromium rounds each track to a 64th of a pixel, and there are up to twelve.
-const rounding = 12 / 64;
-
-// Runs in a blank page, and gives the regions' left edges and widths on each screen.
-async function measure(html, screens) {
-  const frame = Object.assign(document.createElement("iframe"), { srcdoc: html });
-  await new Promise((loaded) => document.body.append(Object.assign(frame, { onload: loaded })));
-
-  const regions = [...frame.contentDocument.querySelectorAll(".page > *")];
-  return screens.map((screen) => {
-    frame.style = `border: 0; width: ${screen}px; height: 800px`;
-    const boxes = regions.map((element) => [element.textContent, element.getBoundingClientRect()]);
-    return Object.fromEntries(boxes.map(([name, { x, width }]) => [name, { x, width }]));
-  });
+// Runs in the browser, and gives the regions' left edges and widths.
+function boxesIn(page) {
+  const boxes = [...page.children].map((it) => [it.textContent, it.getBoundingClientRect()]);
+  return Object.fromEntries(boxes.map(([name, { x, width }]) => [name, { x, width }]));
 }
 
-async function checksAndBoxes(tab, painter, opened, screens) {
+async function checksAndBoxes(tab, painter, opened, widths) {
   const { CSS, HTML } = await filesFor(tab, painter, opened);
-  const checks = await tab.run(() =>
-    [...document.querySelectorAll(".finding p")].map((it) => it.textContent),
-  );
-  await tab.visit("about:blank");
-  return { checks, boxes: await tab.run(measure, paste(CSS, HTML), screens) };
+  const { checks } = await personAt(tab).look();
+  const boxes = await measureOn(tab, paste(CSS, HTML), { widths, height: 800 }, boxesIn);
+  return { checks, boxes };
 }
 
 async function checkByHand(tab, painter) {

@@ -3,37 +3,29 @@
 import assert from "node:assert/strict";
 import { withTab } from "./support/chromium.mjs";
 import { article, chooser, design, fit, fr, layout, px } from "./support/designs.mjs";
-import { filesFor, paste } from "./support/painter.mjs";
+import { measureOn, paste, rounding } from "./support/frames.mjs";
+import { filesFor } from "./support/painter.mjs";
 
-// Chromium rounds each track to a 64th of a pixel, and there are up to twelve.
-const rounding = 12 / 64;
-
-// Runs in a blank page. It gives the rows' heights and the regions' boxes in a window that's 800 px
-// high. A region has 24 px of content unless `contents` says otherwise.
-async function layOut(html, screen, contents = {}) {
-  const frame = Object.assign(document.createElement("iframe"), { srcdoc: html });
-  frame.style = `border: 0; width: ${screen}px; height: 800px`;
-  await new Promise((loaded) => document.body.append(Object.assign(frame, { onload: loaded })));
-
-  const page = frame.contentDocument.querySelector(".page");
+// Runs in the browser. It fills the regions, and gives the rows' heights and the regions' boxes. A
+// region has 24 px of content unless `contents` says otherwise.
+function fillAndMeasure(page, contents) {
   const regions = [...page.children].map((element) => [element.textContent, element]);
   for (const [name, element] of regions) {
     element.innerHTML = `<div style="height: ${contents[name] ?? 24}px"></div>`;
   }
 
-  const rows = frame.contentWindow.getComputedStyle(page).gridTemplateRows.split(" ").map(parseFloat);
+  const rows = getComputedStyle(page).gridTemplateRows.split(" ").map(parseFloat);
   const boxes = regions.map(([name, element]) => [name, element.getBoundingClientRect().toJSON()]);
-  frame.remove();
   return { rows, ...Object.fromEntries(boxes) };
 }
 
-// Each gives a way to lay the design out: one by its CSS, and one by its whole page.
+// Each gives a way to lay the design out: one by its CSS, and one by its whole page. The screen
+// is 800 px high.
 async function pagesFor(tab, painter, opened) {
   const files = await filesFor(tab, painter, opened);
-  await tab.visit("about:blank");
-  return [paste(files.CSS, files.HTML), files["Whole page"]].map(
-    (html) => (screen, contents) => tab.run(layOut, html, screen, contents ?? {}),
-  );
+  const layOut = (html) => async (width, contents = {}) =>
+    (await measureOn(tab, html, { widths: [width], height: 800 }, fillAndMeasure, contents))[0];
+  return [paste(files.CSS, files.HTML), files["Whole page"]].map(layOut);
 }
 
 const heights = (boxes, ...names) => names.map((name) => boxes[name].height);

@@ -1,7 +1,5 @@
 // Takes the code that the built page offers for download.
 
-export const paste = (css, html) => `<!doctype html><style>${css}</style>${html}`;
-
 // Runs in the painter, and returns each file that Download hands to the browser.
 async function downloadAll() {
   async function waitFor(find) {
