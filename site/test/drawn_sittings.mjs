@@ -4,12 +4,11 @@
 import assert from "node:assert/strict";
 import { withTab } from "./support/chromium.mjs";
 import { chooser } from "./support/designs.mjs";
+import { keptDesign } from "./support/painter.mjs";
 import { freshVisit } from "./support/person.mjs";
 
-// Runs in the page. It gives the design that's kept, and what each field should show for that.
-async function readDesign() {
-  await new Promise(requestAnimationFrame);
-  const design = JSON.parse(localStorage[Object.keys(localStorage).find((it) => /design$/.test(it))]);
+// Runs in the page. It gives what each field should show for this design.
+function valuesFor(design) {
   const width = Number(document.querySelector("[type=range]").value);
   const index = design.layouts.starts.findLastIndex((start) => start <= width);
   const layout = design.layouts.all[index];
@@ -17,7 +16,7 @@ async function readDesign() {
   const region = design.regions.all[swatches.findIndex((it) => it.ariaPressed === "true")];
   const [, axis, place] = document.querySelector(".track[aria-expanded=true]")?.id.split("-") ?? [];
   const track = layout.grid[`${axis}s`]?.[place] ?? {};
-  const values = {
+  return {
     "Screen width": width,
     "New region": "",
     Name: region.name,
@@ -32,12 +31,11 @@ async function readDesign() {
     "Max. page width": layout.max_width ?? "",
     "Narrowest screen": design.narrowest,
   };
-  return { design, values };
 }
 
 async function sit(tab, she, seed) {
   const { below, oneOf } = chooser(seed);
-  const designs = [(await tab.run(readDesign)).design];
+  const designs = [await keptDesign(tab)];
   const story = [];
   let at = 0;
 
@@ -45,12 +43,13 @@ async function sit(tab, she, seed) {
   async function check(step, { isEdit = false } = {}) {
     story.push(step);
     const where = `seed ${seed}: ${story.join(", ")}`;
-    const { design, values } = await tab.run(readDesign);
+    const { fields, canUndo, canRedo } = await she.look();
+    const design = await keptDesign(tab);
+    const values = await tab.run(valuesFor, design);
     if (isEdit && JSON.stringify(design) !== JSON.stringify(designs[at])) {
       designs.splice(++at, Infinity, design);
     }
 
-    const { fields, canUndo, canRedo } = await she.look();
     assert.deepEqual(design, designs[at], where);
     assert.deepEqual([canUndo, canRedo], [at > 0, at < designs.length - 1], where);
     for (const [name, shown] of Object.entries(fields)) {

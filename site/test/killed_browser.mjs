@@ -28,7 +28,7 @@ async function checkManyEdits(tab, painter, killAndRestart) {
 async function checkFirstEditOfEarlierDesign(tab, painter, killAndRestart) {
   const kept = await readFile(new URL("earlier/magazine.json", import.meta.url), "utf8");
   const she = await freshVisit(tab, painter);
-  await tab.run((text) => localStorage.setItem("design", text), kept);
+  await tab.run((text) => localStorage.setItem("design", text), kept); // As that version did.
   await pause(7000);
   await tab.visit(painter);
   await she.enter("Gap", "40");

@@ -4,6 +4,7 @@
 import assert from "node:assert/strict";
 import { withTab } from "./support/chromium.mjs";
 import { design, fit, frAtLeast, layout, px } from "./support/designs.mjs";
+import { chooseFile, openDesign } from "./support/painter.mjs";
 import { freshVisit } from "./support/person.mjs";
 
 // Runs in the page. The grid, the mock page and the code are meant to scroll within their own boxes,
@@ -40,14 +41,7 @@ function widest() {
   return design(parts, Object.fromEntries([0, 1, 2, 3, 4, 5].map((at) => [at * 200, only])));
 }
 
-// Runs in the page.
-function chooseFile(text) {
-  const [field, chosen] = [document.querySelector("[type=file]"), new DataTransfer()];
-  chosen.items.add(new File([text], `${"long_name_".repeat(8)}.json`));
-  field.files = chosen.files;
-  field.dispatchEvent(new Event("change", { bubbles: true }));
-}
-
+const longName = `${"long_name_".repeat(8)}.json`;
 const panels = ["column-0", "column-1", "column-3", "row-0", "row-1"];
 
 await withTab(process.env.SITE, async (tab, painter) => {
@@ -55,8 +49,8 @@ await withTab(process.env.SITE, async (tab, painter) => {
     for (const kept of [null, widest()]) {
       const she = await freshVisit(tab, painter, { width, isTouch: true });
       if (kept) {
-        await tab.run((text) => localStorage.setItem("design", text), JSON.stringify(kept));
-        await tab.visit(painter);
+        await openDesign(tab, kept);
+        await tab.visit(painter); // So that the notice of its opening has gone.
         assert.equal((await she.look()).tracks.length, 24);
       }
 
@@ -78,9 +72,9 @@ await withTab(process.env.SITE, async (tab, painter) => {
       }
 
       await she.enter("Gap", "7");
-      await tab.run(chooseFile, "[]");
+      await tab.run(chooseFile, longName, "[]");
       await check({ css: ".toasts [data-kind]" });
-      await tab.run(chooseFile, JSON.stringify({ ...widest(), narrowest: 1 }));
+      await tab.run(chooseFile, longName, JSON.stringify({ ...widest(), narrowest: 1 }));
       await check("Replace it");
     }
   }

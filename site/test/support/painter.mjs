@@ -1,4 +1,38 @@
-// Takes the code that the built page offers for download.
+// Puts a design into the built page, and takes out what the page keeps or offers for download.
+
+// The name that Stet gives the slot "design" in the area `:unsent` (src/state/store.stet).
+const keptKey = "stet-account/:unsent/design";
+
+export async function keptDesign(tab) {
+  return JSON.parse(await tab.run((key) => localStorage.getItem(key), keptKey));
+}
+
+// Runs in the painter, and does what choosing a file under Open does.
+export async function chooseFile(name, text) {
+  while (!document.querySelector("[type=file]")) await new Promise(requestAnimationFrame);
+  const [field, chosen] = [document.querySelector("[type=file]"), new DataTransfer()];
+  chosen.items.add(new File([text], name));
+  field.files = chosen.files;
+  field.dispatchEvent(new Event("change", { bubbles: true }));
+}
+
+// Runs in the painter. It agrees to replace the design, if it's asked, and waits until that's done.
+async function finishOpening() {
+  for (let frame = 0; frame < 600; frame++) {
+    if (document.querySelector(".toasts")?.textContent.includes("Opened")) return;
+    const answers = [...document.querySelectorAll("dialog button")];
+    answers.find((it) => it.textContent === "Replace it")?.click();
+    await new Promise(requestAnimationFrame);
+  }
+
+  throw new Error("The design wasn't opened.");
+}
+
+// Opens the design as a file, in a painter that has just been loaded.
+export async function openDesign(tab, design) {
+  await tab.run(chooseFile, "design.json", JSON.stringify(design));
+  await tab.run(finishOpening);
+}
 
 // Runs in the painter, and returns each file that Download hands to the browser.
 async function downloadAll() {
@@ -24,14 +58,9 @@ async function downloadAll() {
   return files;
 }
 
-// Opens the design, or with none the one that the browser has, and downloads its files. It's put
-// where earlier versions kept theirs, so this is for a browser in which nothing has been edited.
+// Opens the design, or with none the one that the browser has, and downloads its files.
 export async function filesFor(tab, painter, design) {
   await tab.visit(painter);
-  if (design) {
-    await tab.run((text) => localStorage.setItem("design", text), JSON.stringify(design));
-    await tab.visit(painter);
-  }
-
+  if (design) await openDesign(tab, design);
   return tab.run(downloadAll);
 }
