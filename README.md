@@ -78,7 +78,7 @@ scripts there. They check three rules that have to hold everywhere:
 - Undo takes back the latest edit and no other, wherever the focus is. drawn_sittings.mjs compares
   random sittings with a plain list of their edits.
 - A field that isn't being typed in shows what the design has. It checks that after every step.
-- Pressing a button never paints a cell that's under it. second_presses.mjs compares a double press
+- Pressing a button never paints a cell that's under it. double_press_same_as_single.mjs compares a double press
   with a single one, by mouse and by finger, on each kind of thing that can cover the canvas.
 
 killed_browser.mjs kills Chromium after some edits, and phone_screens.mjs measures all that's shown

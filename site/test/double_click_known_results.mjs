@@ -1,5 +1,6 @@
 #!/usr/bin/env node
-// Double-clicks buttons that lie over the canvas, with a real mouse.
+// Double-clicks a few buttons that lie over the canvas, and a cell, with a real mouse. Each result is
+// compared with a picture that was worked out by hand.
 import assert from "node:assert/strict";
 import { setTimeout as pause } from "node:timers/promises";
 import { withTab } from "./support/chromium.mjs";
