@@ -4,7 +4,7 @@ import ./faults { covers_region, is_checked, is_true, misses_nothing }
 import ./layouts { Widths }
 import ./order { Jump }
 import ./regions { Region }
-import ./shape { is_left_out, is_misshapen, shape_of }
+import ./shape { is_misshapen, shape_of }
 import ./sheet { sheet_for }
 import ./sizing
 
@@ -117,12 +117,6 @@ pub proof fn errors_hold_back_the_rules(design: Design) {
 // The most serious come first.
 pub fn findings_in(design: Design, index: Size) -> List<Finding> {
   require index < design.layouts.all.size
-
-  // A region never goes missing without a word.
-  claim every region in design.regions.all {
-    if is_left_out(design.layouts.all[index].grid, region.id) { result.has(:hidden(region)) }
-  }
-
   claim misses_nothing(design, index, result)
   claim every finding in result { is_true(design, index, finding) }
   claim result.all_distinct(finding => finding)

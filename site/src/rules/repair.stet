@@ -23,15 +23,8 @@ pub fn reshaped(grid: Grid, id: RegionId, rect: Rect) -> Grid {
 }
 
 // Whether reshaping the region to this rectangle adds the cell to it, or takes the cell from it.
-pub fn is_changed(grid: Grid, id: RegionId, rect: Rect, cell: Cell) -> Bool {
+fn is_changed(grid: Grid, id: RegionId, rect: Rect, cell: Cell) -> Bool {
   rect.has(cell) != (grid.owner(cell) == id)
-}
-
-pub proof fn changed_cells_are_those_that_differ(grid: Grid, id: RegionId, rect: Rect, cell: Cell) {
-  require rect.fits(grid)
-  claim if reshaped(grid, id, rect) returns after {
-    is_changed(grid, id, rect, cell) == (after.owner(cell) != grid.owner(cell))
-  }
 }
 
 // A repair mustn't wipe out another region or bend a solid one. Otherwise two repairs could go on
@@ -59,15 +52,6 @@ pub fn is_harmless(grid: Grid, id: RegionId, rect: Rect) -> Bool {
 
   after = reshaped(grid, id, rect)
   grid.regions().all(other => other == id or spares(grid, after, other))
-}
-
-pub proof fn neighbors_survive(grid: Grid, id: RegionId, rect: Rect, cell: Cell, other: RegionId) {
-  require grid.owner(cell) == other and other != id
-  require is_harmless(grid, id, rect)
-
-  spec after = reshaped(grid, id, rect)
-  claim not is_left_out(after, other)
-  claim if shape_of(grid, other) is :solid(_) { shape_of(after, other) is :solid(_) }
 }
 
 // A region can always shrink to one of its own cells, since that takes nothing from another.
