@@ -69,14 +69,14 @@ async function checkDrawn(tab, painter, seed) {
   const screens = [...Array.from({ length: 1200 }, (_, at) => 320 + at), 2560, 4320];
   const { checks, boxes } = await checksAndBoxes(tab, painter, opened, screens);
 
-  for (const [name, , least] of parts) {
+  for (const [name, , minWidth] of parts) {
     const check = checks.find((it) => it.startsWith(`${name} is too narrow`));
     const { from, to } = screensIn(check);
     for (const [at, screen] of screens.entries()) {
       const { width } = boxes[at][name];
       const complaint = `seed ${seed}: ${name} is ${width} px at ${screen}, but the check is: ${check}`;
       const isReported = from <= screen && screen <= to;
-      assert.ok(isReported ? width < least + rounding : width >= least - rounding, complaint);
+      assert.ok(isReported ? width < minWidth + rounding : width >= minWidth - rounding, complaint);
       if (screen !== from) continue;
       const quoted = Number(check.match(/as little as (\d+) px/)[1]);
       assert.ok(quoted - rounding <= width && width < quoted + 1 + rounding, complaint);

@@ -3,7 +3,7 @@ import ./design { Design }
 import ./grid { Grid }
 import ./layouts { Layout, Layouts, Spacing }
 import ./names { Name }
-import ./regions { LeastWidth, Regions, Tag }
+import ./regions { MinWidth, Regions, Tag }
 import ./track { Track }
 
 pub table Example | title: Str {
@@ -24,7 +24,7 @@ pub fn Example.design(self) -> Design {
 
 data Sketch { columns: List<Track>, rows: List<(Track, Text)>, spacing: Spacing = 16 }
 
-const article_regions: List<(Name, Tag, LeastWidth)> = [
+const article_regions: List<(Name, Tag, MinWidth)> = [
   ("header", :header, 240),
   ("menu", :nav, 160),
   ("article", :main, 280),
@@ -68,7 +68,7 @@ fn magazine() -> Design {
 }
 
 fn dashboard() -> Design {
-  parts: List<(Name, Tag, LeastWidth)> = [
+  parts: List<(Name, Tag, MinWidth)> = [
     ("menu", :nav, 160),
     ("toolbar", :header, 280),
     ("totals", :section, 280),
@@ -155,16 +155,16 @@ fn unpainted(columns: Size) -> Sketch {
 }
 
 fn assemble(
-  parts: [(Name, Tag, LeastWidth)],
+  parts: [(Name, Tag, MinWidth)],
   phone: Sketch,
   tablet: Sketch,
   desktop: Sketch,
 ) -> Design {
   var regions = Regions()
-  for (name, tag, least_width) in parts {
+  for (name, tag, min_width) in parts {
     id = regions.add(name) catch _ { panic("an example's names all differ") }
     regions.set_tag(id, tag)
-    regions.set_least_width(id, least_width)
+    regions.set_min_width(id, min_width)
   }
 
   var layouts = Layouts(phone.layout("Phone", regions))

@@ -41,10 +41,10 @@ spec fn describes(design: Design, index: Size, rect: Rect, squeeze: Squeeze) -> 
     and every screen: Int {
       screens.has(screen)
         == (is_checked(design, index, screen)
-          and gets_less(layout, rect, screen, squeeze.region.least_width))
+          and gets_less(layout, rect, screen, squeeze.region.min_width))
     }
-    and every least: Int {
-      gets_less(layout, rect, screens.from, least) == (squeeze.smallest < least)
+    and every min_width: Int {
+      gets_less(layout, rect, screens.from, min_width) == (squeeze.smallest < min_width)
     }
 }
 
@@ -82,7 +82,7 @@ spec fn is_squeezed(design: Design, index: Size, region: Region) -> Bool {
   layout = design.layouts.all[index]
   any rect: Rect {
     fills(layout.grid, region.id, rect) and any screen: Int {
-      is_checked(design, index, screen) and gets_less(layout, rect, screen, region.least_width)
+      is_checked(design, index, screen) and gets_less(layout, rect, screen, region.min_width)
     }
   }
 }

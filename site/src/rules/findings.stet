@@ -168,7 +168,7 @@ fn check_region(design: Design, index: Size, region: Region) -> Finding? {
     :misshapen => :misshapen(region)
     :solid(rect) => {
       checked = try checked_screens(design, index)
-      screens = try sizing.too_narrow(layout, rect, region.least_width, checked)
+      screens = try sizing.too_narrow(layout, rect, region.min_width, checked)
       :narrow(Squeeze { region, screens, smallest: sizing.width_at(layout, rect, screens.from) })
     }
   }

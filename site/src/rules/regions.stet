@@ -4,15 +4,18 @@ import ./grid { RegionId }
 import ./names { Name, NameError }
 
 pub const max_regions = 12
-pub const max_least_width = 4000
+pub const largest_min_width = 4000
 
-pub type LeastWidth = Int where 0 <= it <= max_least_width
+pub type MinWidth = Int where 0 <= it <= largest_min_width
 
 // The HTML element that holds a region.
 pub type Tag = header | nav | main | article | section | figure | aside | footer
 
-// A region is too narrow wherever it has less than its `least_width`.
-pub data Region { key id: RegionId, name: Name, tag: Tag = :section, least_width: LeastWidth = 120 }
+// A region is too narrow wherever it has less than its `min_width`.
+pub data Region { key id: RegionId, name: Name, tag: Tag = :section, min_width: MinWidth = 120 }
+
+// Saved designs keep an older name for `min_width`. Anywhere else, a "least width" is a column's.
+pub Region is Json { min_width as "least_width" }
 
 // They're in reading order, which is their order in the HTML.
 pub type Regions { pub readonly all: List<Region> }
@@ -77,10 +80,10 @@ pub fn Regions.set_tag(edit self, id: RegionId, tag: Tag) {
   if @position(id) is some(at) { @all[at].tag = tag }
 }
 
-pub fn Regions.set_least_width(edit self, id: RegionId, least_width: LeastWidth) {
-  claim @all == (old @all).map(it => if it.id == id { Region { ..it, least_width } } else { it })
+pub fn Regions.set_min_width(edit self, id: RegionId, min_width: MinWidth) {
+  claim @all == (old @all).map(it => if it.id == id { Region { ..it, min_width } } else { it })
 
-  if @position(id) is some(at) { @all[at].least_width = least_width }
+  if @position(id) is some(at) { @all[at].min_width = min_width }
 }
 
 pub fn Regions.remove(edit self, id: RegionId) {

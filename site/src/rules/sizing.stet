@@ -37,13 +37,13 @@ spec fn has_room(layout: Layout, screen: Int, share: Share) -> Bool {
     and (layout.max_width is not some(most) or taken <= most * share.parts)
 }
 
-// On this screen, the rectangle is less than `least` pixels wide. A share is as large as there's
-// room for, or else nothing, so that's to say that no such share gives it enough.
-pub spec fn gets_less(layout: Layout, rect: Rect, screen: Int, least: Int) -> Bool {
+// On this screen, the rectangle is less than `min_width` pixels wide. A share is as large as
+// there's room for, or else nothing, so that's to say that no such share gives it enough.
+pub spec fn gets_less(layout: Layout, rect: Rect, screen: Int, min_width: Int) -> Bool {
   rect.fits(layout.grid) and every share: Share {
     if share == no_share or has_room(layout, screen, share) {
       parts_across(layout, layout.grid.columns[rect.left..rect.right + 1], share)
-        < least * share.parts
+        < min_width * share.parts
     }
   }
 }
@@ -117,7 +117,9 @@ pub fn exceeded_maximum(layout: Layout) -> Int? {
 // The rectangle's width, rounded down.
 pub fn width_at(layout: Layout, rect: Rect, screen: Int) -> Int {
   require rect.fits(layout.grid)
-  claim every least: Int { gets_less(layout, rect, screen, least) == (result < least) }
+  claim every min_width: Int {
+    gets_less(layout, rect, screen, min_width) == (result < min_width)
+  }
 
   // No column is squeezed below its least width, and nothing sticks out of a grid that's said to
   // fit.
@@ -136,24 +138,24 @@ pub fn width_at(layout: Layout, rect: Rect, screen: Int) -> Int {
   width
 }
 
-// Exactly those of the screens on which the rectangle has less than `least` pixels.
-pub fn too_narrow(layout: Layout, rect: Rect, least: Int, screens: Widths) -> Widths? {
+// Exactly those of the screens on which the rectangle has less than `min_width` pixels.
+pub fn too_narrow(layout: Layout, rect: Rect, min_width: Int, screens: Widths) -> Widths? {
   require rect.fits(layout.grid)
   claim every screen: Int {
     (result is some(found) and found.has(screen))
-      == (screens.has(screen) and gets_less(layout, rect, screen, least))
+      == (screens.has(screen) and gets_less(layout, rect, screen, min_width))
   }
 
   columns = layout.grid.columns
   spanned = columns[rect.left..rect.right + 1]
-  wanted = least - gaps_in(layout, spanned)
-  proof least_widths_decide(layout, rect, least)
+  wanted = min_width - gaps_in(layout, spanned)
+  proof least_widths_decide(layout, rect, min_width)
   if least_of(spanned) >= wanted { return none }
   if shares_of(spanned) == 0 { return screens }
 
   // It's wide enough once the whole grid has room for the share that it needs.
   share = share_filling(spanned, wanted)
-  proof smallest_share_decides(layout, rect, least, share)
+  proof smallest_share_decides(layout, rect, min_width, share)
   needed = spacing(layout) + parts_of(columns, share).ceil_div(share.parts)
   prove every screen: Int {
     has_room(layout, screen, share) == (layout.page_width(screen) >= needed)

@@ -106,11 +106,11 @@ test "widths and too-narrow screens are those of a slow model" (seed: u32) {
   rect = across(left, left + rng.below(columns.size - left))
   max_width = PageWidth.of(rng.below(1200) - 400)
   drawn = Layout { ..bare(columns), gap: rng.below(9), margin: rng.below(9), max_width }
-  least = max(0, model_width(drawn, rect, rng.below(800)) + rng.below(3) - 1)
-  found = too_narrow(drawn, rect, least, Widths { from: 0, until: none })
+  min_width = max(0, model_width(drawn, rect, rng.below(800)) + rng.below(3) - 1)
+  found = too_narrow(drawn, rect, min_width, Widths { from: 0, until: none })
   for screen in 0..900 {
     width = model_width(drawn, rect, screen)
     expect (screen, width_at(drawn, rect, screen)) == (screen, width)
-    expect (screen, found?.has(screen) else false) == (screen, width < least)
+    expect (screen, found?.has(screen) else false) == (screen, width < min_width)
   }
 }

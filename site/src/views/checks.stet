@@ -130,7 +130,7 @@ view Overflow(index: Size, widths: Widths) {
 view Narrow(index: Size, squeeze: Squeeze) {
   <p>
     <b>"{squeeze.region.name} is too narrow at {squeeze.screens.label()}. "</b>
-    "It needs {squeeze.region.least_width} px, and gets as little as {squeeze.smallest} px."
+    "It needs {squeeze.region.min_width} px, and gets as little as {squeeze.smallest} px."
   </p>
   <StartLater index={index} tight={squeeze.screens}/>
 }

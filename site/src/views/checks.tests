@@ -241,8 +241,8 @@ test "least widths count toward a grid that doesn't fit" {
 
   var design = Example.magazine.design()
   design.layouts = Layouts(Layout { name: "Only", grid, gap: 0, margin: 0 })
-  design.regions.set_least_width(3, 200)
-  design.regions.set_least_width(2, 400)
+  design.regions.set_min_width(3, 200)
+  design.regions.set_min_width(2, 400)
   tab = open_design(design)
   expect about_width(tab) == [
     "The grid doesn’t fit the screen at 320–509 px. Its fixed columns, least widths and spacing take 510 px.",

@@ -19,7 +19,7 @@ pub view MockRegion(region: Region) {
     else => none
   }
 
-  live is_narrow = @width is some(pixels) and pixels < region.least_width
+  live is_narrow = @width is some(pixels) and pixels < region.min_width
 
   // Only the produced rules place this element, or hide it.
   <div

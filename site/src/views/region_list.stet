@@ -2,7 +2,7 @@
 import icons { Icon }
 import extra/sortable { Sortable }
 import ../rules/names { read_name }
-import ../rules/regions { Region, Tag, max_least_width, max_regions }
+import ../rules/regions { Region, Tag, largest_min_width, max_regions }
 import ../rules/shape { shape_of }
 import ../state/drafts
 import ../state/editor
@@ -122,10 +122,10 @@ view Settings(region: Region) {
     </label>
     <NumberField
       label="Min. width"
-      number={region.least_width}
+      number={region.min_width}
       least={0}
-      most={max_least_width}
-      on.set={editor.change(it => it.regions.set_least_width(region.id, value))}
+      most={largest_min_width}
+      on.set={editor.change(it => it.regions.set_min_width(region.id, value))}
     />
     <button class="ghost small" on.click={editor.change(it => it.remove_region(region.id))}>
       <Icon name={icons.trash_2}/>"Remove region"

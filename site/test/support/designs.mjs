@@ -11,6 +11,7 @@ export function layout(name, columns, rows, picture, gap, margin) {
   return { name, grid: { columns, rows, owners }, gap, margin };
 }
 
+// A part is a region's name, its element and its minimum width, which is saved as `least_width`.
 export function design(parts, layoutsByStart) {
   return {
     regions: { all: parts.map(([name, tag, least_width], id) => ({ id, name, tag, least_width })) },

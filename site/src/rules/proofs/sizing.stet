@@ -132,9 +132,9 @@ proof fn largest_share_decides(layout: Layout, rect: Rect, screen: Int, largest:
       and (room <= parts_in(columns, no_share) or columns.sum(track => track.shares()) == 0))
 
   spanned = spanned_by(layout, rect)
-  claim every least: Int {
-    gets_less(layout, rect, screen, least)
-      == (parts_across(layout, spanned, largest) < least * largest.parts)
+  claim every min_width: Int {
+    gets_less(layout, rect, screen, min_width)
+      == (parts_across(layout, spanned, largest) < min_width * largest.parts)
   }
 
   prove largest == no_share or has_room(layout, screen, largest)
@@ -151,18 +151,18 @@ proof fn largest_share_decides(layout: Layout, rect: Rect, screen: Int, largest:
   }
 }
 
-proof fn least_widths_decide(layout: Layout, rect: Rect, least: Int) {
+proof fn least_widths_decide(layout: Layout, rect: Rect, min_width: Int) {
   require rect.fits(layout.grid)
 
   spanned = spanned_by(layout, rect)
-  is_short = parts_across(layout, spanned, no_share) < least
+  is_short = parts_across(layout, spanned, no_share) < min_width
   claim if not is_short or spanned.sum(track => track.shares()) == 0 {
-    every screen: Int { gets_less(layout, rect, screen, least) == is_short }
+    every screen: Int { gets_less(layout, rect, screen, min_width) == is_short }
   }
 
   prove every share: Share {
     if is_short and spanned.sum(track => track.shares()) == 0 {
-      parts_across(layout, spanned, share) < least * share.parts
+      parts_across(layout, spanned, share) < min_width * share.parts
     }
   } by {
     excess_needs_shares(spanned, share)
@@ -170,22 +170,22 @@ proof fn least_widths_decide(layout: Layout, rect: Rect, least: Int) {
 }
 
 // The share gives the rectangle just enough, which its least widths alone don't.
-proof fn smallest_share_decides(layout: Layout, rect: Rect, least: Int, smallest: Share) {
+proof fn smallest_share_decides(layout: Layout, rect: Rect, min_width: Int, smallest: Share) {
   require rect.fits(layout.grid)
 
   (columns, spanned) = (layout.grid.columns, spanned_by(layout, rect))
 
-  require parts_across(layout, spanned, no_share) < least
-  require parts_across(layout, spanned, smallest) == least * smallest.parts
+  require parts_across(layout, spanned, no_share) < min_width
+  require parts_across(layout, spanned, smallest) == min_width * smallest.parts
 
   claim every screen: Int {
-    gets_less(layout, rect, screen, least) == not has_room(layout, screen, smallest)
+    gets_less(layout, rect, screen, min_width) == not has_room(layout, screen, smallest)
   }
 
   prove every screen: Int {
     every other: Share {
       if has_room(layout, screen, other)
-          and parts_across(layout, spanned, other) >= least * other.parts {
+          and parts_across(layout, spanned, other) >= min_width * other.parts {
         has_room(layout, screen, smallest)
       }
     }
