@@ -1,7 +1,36 @@
 import test_tabs { css, open_blank_tab, open_tab, role }
-import ./steps { cell, picture }
+import ./steps { cell, checks, downloaded, picture }
 
 with test_tabs
+
+test "README.md's example goes from the magazine, through a check and its fix, to the CSS" {
+  narrow = "sidebar is too narrow at 600–723 px. It needs 220 px, and gets as little as 178 px."
+  tab = open_tab("/")
+  expect checks(tab).size == 3 and checks(tab)[1] == narrow
+  tab.click("Show in Tablet")
+  expect tab.is_visible("Tablet at 600 px")
+  expect tab.texts(css(".page-sidebar .caption")) == ["sidebar 178 px"]
+  tab.click("Start Tablet at 724 px")
+  expect checks(tab).size == 2 and not checks(tab).has(narrow)
+
+  tablet = [
+    `/* Tablet */`,
+    `@media (724px <= width < 1024px) {`,
+    `  .page {`,
+    `    grid-template-columns: minmax(0, 1fr) minmax(0, 1fr) minmax(0, 1fr);`,
+    `    grid-template-rows: minmax(88px, max-content) minmax(64px, max-content) 1fr minmax(80px, max-content);`,
+    `    grid-template-areas:`,
+    `      "header  header  header"`,
+    `      "menu    menu    menu"`,
+    `      "article article sidebar"`,
+    `      "footer  footer  footer";`,
+    `    gap: 16px;`,
+    `    padding: 16px;`,
+    `  }`,
+    `}`,
+  ]
+  expect downloaded(tab).contains(tablet.join("\n"))
+}
 
 test "the page fits a phone, even with twelve columns, and can be painted there" {
   tab = open_tab("/")
